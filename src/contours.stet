@@ -2,6 +2,8 @@
 //
 // The tracing uses whole hundredths of a pixel, which the SVG holds exactly, so no rounding can
 // push one printed line across another.
+part contours_proof
+
 import vectors { vec2 }
 import ./terrain { Height, Level, Place, Terrain, cell_pixels, interval, level_below }
 
@@ -13,7 +15,7 @@ const cell_ticks = cell_pixels * ticks_per_pixel
 pub data Contour { level: Level, points: List<Place> }
 
 data Point { x: Int, y: Int }
-data Corner { column: Int, row: Int, height: Height }
+data Corner { column: u32, row: u32, height: Height }
 
 // The part of a contour that's in one triangle.
 data Piece { from: Point, to: Point }
@@ -46,9 +48,26 @@ fn climbing_cut(a: Corner, b: Corner, c: Corner, level: Level) -> Point {
   cut_edge(c, a, level)
 }
 
-// The corners go clockwise, and the level has to pass between them.
 fn cut_triangle(a: Corner, b: Corner, c: Corner, level: Level) -> Piece {
+  proved require is_half_cell(a, b, c), passes_between(a, b, c, level)
+
   Piece { from: climbing_cut(a, b, c, level), to: climbing_cut(c, b, a, level) }
+}
+
+// The corners go clockwise from the cell's northwest.
+spec fn is_half_cell(a: Corner, b: Corner, c: Corner) -> Bool {
+  (is_offset(a, b, 1, 0) and is_offset(a, c, 1, 1))
+    or (is_offset(a, b, 1, 1) and is_offset(a, c, 0, 1))
+}
+
+spec fn is_offset(from: Corner, to: Corner, east: Int, south: Int) -> Bool {
+  to.column == from.column + east and to.row == from.row + south
+}
+
+spec fn passes_between(a: Corner, b: Corner, c: Corner, level: Level) -> Bool {
+  min(a.height, min(b.height, c.height))
+    < level * interval
+    <= max(a.height, max(b.height, c.height))
 }
 
 // Returns the levels that pass between a triangle's corners, from the lowest to the highest.
@@ -89,7 +108,7 @@ fn join_pieces(level: Level, pieces: [Piece]) -> List<Contour> {
 }
 
 fn corner(ground: Terrain, column: Int, row: Int) -> Corner {
-  Corner { column, row, height: ground.node(column, row) }
+  Corner { column: u32(column), row: u32(row), height: ground.node(column, row) }
 }
 
 // Returns every contour, from the lowest to the highest.
