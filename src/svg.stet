@@ -1,0 +1,64 @@
+// The pieces of SVG that every page uses. Sizes are in pixels, at 96 to the inch.
+import markup
+import ./terrain { Place }
+
+// An A4 page, with a margin at each side.
+pub const page_width = 794.0
+pub const a4_height = 1123.0
+pub const margin = 33.0
+
+pub const ink = "#26221e"
+pub const faint_ink = "#6b645b"
+
+pub fn number(value: F64) -> Text { "{value.round_to(2)}" }
+
+pub fn points(places: [Place]) -> Text {
+  places.map(place => "{number(place.x)},{number(place.y)}").join(" ")
+}
+
+pub type Anchor = start | middle | end
+
+pub data Font { size: F64, color: Str = ink, is_bold: Bool = false, anchor: Anchor = :start }
+
+// The place is on the text's baseline.
+pub fn text(at: Place, words: Str, font: Font) -> Html {
+  weight = if font.is_bold { "bold" } else { "normal" }
+  """
+    <text x="{number(at.x)}" y="{number(at.y)}" font-size="{number(font.size)}" fill="{font.color}" font-weight="{weight}" text-anchor="{font.anchor.name}">{words}</text>
+
+    """
+}
+
+pub fn line(places: [Place], color: Str, width: F64) -> Html {
+  """
+    <polyline points="{points(places)}" fill="none" stroke="{color}" stroke-width="{number(width)}"/>
+
+    """
+}
+
+// Draws the parts with their origin at this place. The role says what they show.
+pub fn group(role: Str, at: Place, parts: [Html]) -> Html {
+  """
+    <g class="{role}" transform="translate({number(at.x)} {number(at.y)})">
+    {Html.join(parts)}</g>
+
+    """
+}
+
+// Returns a whole file, which is as tall as A4 unless its parts need more.
+pub fn page(title: Str, needed_height: F64, parts: [Html]) -> Text {
+  height = max(needed_height, a4_height)
+  millimeters = (height * 210.0 / page_width).round()
+  file: Html = """
+    <svg xmlns="http://www.w3.org/2000/svg" width="210mm" height="{number(millimeters)}mm" viewBox="0 0 {number(page_width)} {number(height)}" font-family="Helvetica, Arial, 'Liberation Sans', sans-serif" stroke-linejoin="round" stroke-linecap="round">
+    <title>{title}</title>
+    <rect width="100%" height="100%" fill="#fff"/>
+    {Html.join(parts)}</svg>
+
+    """
+  file.xml()
+}
+
+expect number(3.0) == "3"
+expect number(412.07) == "412.07"
+expect number(1.0 / 3.0) == "0.33"
