@@ -1,0 +1,78 @@
+// A side view of a walk, and the contours that it crosses.
+import ./terrain { Height, Level, interval, level_below }
+
+// A top, a bottom or an end that's nearer to a contour than this, 4 m, is too close to call on
+// paper.
+const clearance = 400
+
+// Only a profile whose crossings can be read from a drawing can be made.
+pub type Profile {
+  pub readonly heights: List<Height>,  // one for each pixel of the walk, and one for its end
+  pub readonly levels: List<Level>,    // of the contours that it crosses, in order
+  pub readonly steps: List<Size>,      // the index of the height that's just past each crossing
+}
+  claim @levels == levels_crossed(@heights)
+  claim every i in 1..@levels.size { (@levels[i] - @levels[i - 1]).abs() <= 1 }
+  claim every i in 0..@heights.size {
+    if not is_on_slope(@heights, i) { 400 <= @heights[i] % 2000 <= 1600 }
+  }
+
+// The walk goes straight on up, or straight on down, through this height.
+pub spec fn is_on_slope(heights: [Height], i: Int) -> Bool {
+  0 < i < heights.size - 1
+    and (heights[i - 1] < heights[i] < heights[i + 1]
+      or heights[i - 1] > heights[i] > heights[i + 1])
+}
+
+pub spec fn levels_crossed(heights: [Height]) -> [Level] {
+  if heights.size < 2 { return [] }
+  levels_crossed(heights[..heights.size - 1])
+    + levels_in_step(heights[heights.size - 2] / 2000, heights[heights.size - 1] / 2000)
+}
+
+// `from` and `to` are the levels just below the two ends of a step.
+pub spec fn levels_in_step(from: Level, to: Level) -> [Level] {
+  if from <= to { range_list(from + 1, to + 1) } else { range_list(to + 1, from + 1).reversed() }
+}
+
+// Whether a walk ends, turns or goes level at a height that's too near a contour.
+fn has_close_call(heights: [Height]) -> Bool {
+  for i, height in heights {
+    if clearance <= height % interval <= interval - clearance { continue }
+    if i == 0 or i == heights.size - 1 { return true }
+    if (height - heights[i - 1]).sign() * (heights[i + 1] - height).sign() != 1 { return true }
+  }
+
+  false
+}
+
+// Returns none if there's a close call, or a cliff where one step crosses two contours.
+pub fn Profile.of(take heights: List<Height>) -> Profile? {
+  claim if result is some(profile) { profile.heights == old heights }
+
+  if heights.is_empty() or has_close_call(heights) { return none }
+
+  var levels = List<Level>(), steps = List<Size>()
+  for step in 1..heights.size {
+    invariant levels == levels_crossed(heights[..step])
+    invariant every i in 1..levels.size { (levels[i] - levels[i - 1]).abs() <= 1 }
+    invariant if levels.last() is some(last) { 0 <= last - level_below(heights[step - 1]) <= 1 }
+
+    from = level_below(heights[step - 1])
+    to = level_below(heights[step])
+    if (to - from).abs() > 1 { return none }
+    if from != to {
+      levels.push(max(from, to))
+      steps.push(step)
+    }
+  }
+
+  Profile { heights, levels, steps }
+}
+
+// Returns the levels just below and just above the whole walk.
+pub fn Profile.bounds(self) -> (Level, Level) {
+  lowest = @heights.min() else panic("a profile has a start")
+  highest = @heights.max() else panic("a profile has a start")
+  (level_below(lowest), level_below(highest) + 1)
+}
