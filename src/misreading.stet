@@ -1,0 +1,94 @@
+// The mistakes that beginners make, and the profiles that they lead to.
+import ./profile { Profile }
+import ./route { Route }
+import ./terrain { Height, interval }
+
+// `rise` is 1 if the ground rises on both sides of it, and -1 if it falls.
+pub table Landform | rise: Int | opposite: Str {
+  valley           | 1         | "ridge"
+  ridge            | -1        | "valley"
+}
+
+// The part of a walk that crosses a valley or a ridge. It leaves the height `rim` after the step
+// `from`, turns at `turn`, and is back by `to`.
+pub data Fold { landform: Landform, from: Size, turn: Size, to: Size, rim: Int }
+
+pub type Misreading = reversed | inverted(Fold)
+
+// A zigzag turns from up to down at its bends even on a flat slope, so a turn only shows a landform
+// if it's this many pixels from them.
+const bend_distance = 10
+
+// Returns the heights that a reader who made this mistake would draw, or none if they'd go outside
+// the range of heights.
+pub fn misread(heights: [Height], mistake: Misreading) -> List<Height>? {
+  claim if mistake is :reversed { result is not none }
+  claim if result is some(drawn) {
+    drawn.size == heights.size and every i in 0..heights.size {
+      match mistake {
+        :reversed => drawn[i] == heights[heights.size - 1 - i]
+        :inverted(fold) if fold.from < i < fold.to => drawn[i] - fold.rim == fold.rim - heights[i]
+        :inverted(_) => drawn[i] == heights[i]
+      }
+    }
+  }
+
+  match mistake {
+    :reversed => heights.reversed()
+    :inverted(fold) => invert(heights, fold)
+  }
+}
+
+fn invert(heights: [Height], fold: Fold) -> List<Height>? {
+  var drawn = List<Height>()
+  for i, height in heights {
+    drawn.push(if fold.from < i < fold.to { try Height.of(2 * fold.rim - height) } else { height })
+  }
+
+  drawn
+}
+
+// Returns the valleys and ridges that the map shows along a route: those where it crosses one
+// contour twice running.
+pub fn folds(route: Route, profile: Profile) -> List<Fold> {
+  var found = List<Fold>()
+  for i in 1..profile.levels.size {
+    if profile.levels[i - 1] != profile.levels[i] { continue }
+    fold = widest_fold(profile, i) else continue
+    if route.waypoints.all(bend => (bend.distance - fold.turn).abs() >= bend_distance) {
+      found.push(fold)
+    }
+  }
+
+  found
+}
+
+// Finds the fold that turns just before this crossing. Its rim is halfway between two contours, so
+// when it's inverted it meets a line wherever the true walk does, and only their heights are wrong.
+fn widest_fold(profile: Profile, crossing: Size) -> Fold? {
+  heights = profile.heights
+  line = profile.levels[crossing] * interval
+  first = profile.steps[crossing - 1]
+  landform: Landform = if heights[first] < line { :valley } else { :ridge }
+  inside = heights[first..profile.steps[crossing]]
+  turn = first + (inside.find_min_by(height => landform.rise * height) else panic("steps increase"))
+
+  var widest: Fold? = none, depth = 1
+  loop {
+    rim = line + landform.rise * (depth * interval - interval / 2)
+    from = heights[..turn].find_last_where(height => landform.rise * (height - rim) >= 0) else break
+    after = heights[turn..].find_where(height => landform.rise * (height - rim) >= 0) else break
+
+    // With more crossings than this, it would take in another landform.
+    if profile.steps.count(step => from < step <= turn + after) != 2 * depth { break }
+    widest = Fold { landform, from, turn, to: turn + after, rim }
+    depth += 1
+  }
+
+  widest
+}
+
+// Returns none if the false profile would be too close to call.
+pub fn decoy(truth: Profile, mistake: Misreading) -> Profile? {
+  Profile.of(try misread(truth.heights, mistake))
+}
