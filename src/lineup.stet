@@ -1,0 +1,82 @@
+// The trails and the profiles that are offered for them. Nothing gets in that would leave a trail
+// with two answers.
+import random { Rng }
+import ./misreading { Misreading }
+import ./profile { Profile }
+import ./trail { Trail }
+
+// A profile on the sheet. `trail` is the position of the trail that it was made from, and it's a
+// decoy if it has a mistake.
+pub data Choice { profile: Profile, trail: Size, mistake: Misreading? }
+
+pub type Lineup { pub readonly trails: List<Trail> = [], pub readonly choices: List<Choice> = [] }
+  // Each trail matches exactly one profile.
+  claim every trail in @trails { @choices.count(choice => matches(trail, choice)) == 1 }
+  // No two profiles cross the same contours.
+  claim every choice in @choices {
+    @choices.count(other => other.profile.levels == choice.profile.levels) == 1
+  }
+  // A profile only matches a trail if it's the true one, made from that trail.
+  claim every choice in @choices {
+    every i in 0..@trails.size {
+      if matches(@trails[i], choice) {
+        choice.trail == i and choice.mistake is none and choice.profile == @trails[i].profile
+      }
+    }
+  }
+
+pub fn Lineup.new() -> Lineup { Lineup {} }
+
+// The contours that cross the trail on the map are the ones that the profile crosses, in order.
+pub spec fn matches(trail: Trail, choice: Choice) -> Bool {
+  trail.crossings.map(crossing => crossing.level) == choice.profile.levels
+}
+
+// Whether a reader could tell this profile from all of those here by its crossings alone.
+pub fn Lineup.can_tell_apart(self, profile: Profile) -> Bool {
+  @choices.all(choice => choice.profile.levels != profile.levels)
+}
+
+// Adds a trail and its true profile, or returns false if that could be taken for another.
+pub fn Lineup.add_trail(edit self, take trail: Trail) -> Bool {
+  claim result == every choice in old @choices { not matches(old trail, choice) }
+  claim identical(@trails, if result { old @trails + [old trail] } else { old @trails })
+
+  if not @can_tell_apart(trail.profile) { return false }
+  @choices.push(Choice { profile: trail.profile, trail: @trails.size, mistake: none })
+  @trails.push(trail)
+  true
+}
+
+// Adds a false profile, or discards it and returns false if the map couldn't rule it out.
+pub fn Lineup.add_decoy(edit self, trail: Size, mistake: Misreading) -> Bool {
+  require trail < @trails.size
+
+  claim @choices.size == old @choices.size + if result { 1 } else { 0 }
+
+  profile = misreading.decoy(@trails[trail].profile, mistake) else return false
+  if not @can_tell_apart(profile) { return false }
+  @choices.push(Choice { profile, trail, mistake })
+  true
+}
+
+pub fn Lineup.shuffle(edit self, edit rng: Rng) { rng.shuffle(edit @choices) }
+
+// Returns the position of the trail's true profile.
+pub fn Lineup.answer(self, trail: Size) -> Size {
+  require trail < @trails.size
+
+  claim never panics
+  claim result < @choices.size and matches(@trails[trail], @choices[result])
+  claim @choices[result].profile == @trails[trail].profile
+
+  @choices.find_where(choice => choice.profile.levels == @trails[trail].profile.levels)
+    else panic("every trail has its profile")
+}
+
+// Profiles are lettered from A.
+pub fn letter(choice: Size) -> Char {
+  require choice < 26
+
+  Char(u8(Int('A') + choice))
+}

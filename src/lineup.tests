@@ -1,0 +1,53 @@
+import ./contours
+import ./misreading { Fold }
+import ./terrain { Terrain }
+import ./walks { route_through }
+
+// Walks east or west over a ridge at x = 100, which has contours at x = 10, 30 and so on.
+fn across_ridge(from: Int, to: Int) -> Trail {
+  ridge = Terrain(50, 10, (column, _) => 11_000 - 400 * (column - 25).abs())
+  route = route_through([(from, 20), (to, 20)])
+  profile = trail.measure(route, ridge) else panic("it's readable")
+  Trail.of(route, profile, contours.trace(ridge)) else panic("it's readable")
+}
+
+fn lineup_of(from: Int, to: Int) -> Lineup {
+  var lineup = Lineup.new()
+  _ = lineup.add_trail(across_ridge(from, to))
+  lineup
+}
+
+test "a second trail with the same crossings is refused" {
+  var lineup = lineup_of(55, 125)
+  expect not lineup.add_trail(across_ridge(145, 75))
+  expect lineup.add_trail(across_ridge(125, 55))
+}
+
+test "a reversed decoy is discarded if the walk crosses the same contours both ways" {
+  var lineup = lineup_of(55, 144)
+  expect not lineup.add_decoy(0, :reversed)
+}
+
+test "a decoy is discarded if it only differs between two contours" {
+  var lineup = lineup_of(55, 125)
+  crest = Fold { landform: :ridge, from: 43, turn: 45, to: 47, rim: 10_800 }
+  expect misreading.decoy(lineup.trails[0].profile, :inverted(crest)) is not none
+  expect not lineup.add_decoy(0, :inverted(crest))
+}
+
+test "a decoy can't match another trail, whichever came first" {
+  var trails_first = lineup_of(55, 125), decoy_first = lineup_of(55, 125)
+  expect trails_first.add_trail(across_ridge(125, 55))
+  expect not trails_first.add_decoy(0, :reversed)
+  expect decoy_first.add_decoy(0, :reversed)
+  expect not decoy_first.add_trail(across_ridge(125, 55))
+}
+
+test "the answer follows its profile through a shuffle" (seed: u64) {
+  var lineup = lineup_of(55, 125), rng = random.new(seed)
+  expect lineup.add_decoy(0, :reversed)
+  lineup.shuffle(edit rng)
+  expect lineup.choices[lineup.answer(0)].mistake is none
+}
+
+expect letter(0) == 'A' and letter(14) == 'O'
