@@ -1,0 +1,29 @@
+import vectors { vec2 }
+
+// Straight contours that run north to south, this many pixels apart.
+fn slope(spacing: Int, rows: Int) -> Terrain {
+  Terrain(20, rows, (column, _) => 1000 + column * 8000 / spacing)
+}
+
+fn labels_on(ground: Terrain, obstacles: [Segment] = []) -> List<Label> {
+  place(ground, contours.trace(ground), obstacles)
+}
+
+test "each label lies on its own contour, and none is near the edge" {
+  labels = labels_on(slope(20, 30))
+  expect labels.map(label => label.level) == [2, 3]
+  for label in labels {
+    expect label.span.from.x.is_near(F64(20 * label.level - 10), 0.02)
+  }
+}
+
+test "a long contour is labeled more than once" {
+  expect labels_on(slope(40, 110)).map(label => label.level) == [1, 1, 2, 2]
+}
+
+test "crowded contours get no labels" { expect labels_on(slope(4, 30)).is_empty() }
+
+test "labels keep away from a trail" {
+  trail = Segment { from: vec2(20.0, 0.0), to: vec2(20.0, 120.0) }
+  expect labels_on(slope(40, 30), [trail]).map(label => label.level) == [2]
+}
