@@ -15,7 +15,8 @@ test "a seed always makes the same sheet, whether it's printed or saved" with sc
 
 test "a wrong option exits with 2" with scenarios {
   with_tool(() => {
-    refused = run_command(each("--seed -1", "--seed x", "--color"))
+    refused =
+      run_command(each("--seed -1", "--seed x", "--color", "-t 1", "-t 6", "-d -1", "-t 2 -d 5"))
     expect refused.exit_code == 2 and refused.stdout == ""
   })
 }

@@ -3,8 +3,9 @@ import markup
 import vectors { vec2 }
 import ./contours { Contour }
 import ./labels { Label }
+import ./route { Route }
 import ./svg { Font, number }
-import ./terrain { Level, Terrain, level_meters }
+import ./terrain { Level, Place, Terrain, level_meters }
 
 pub const paper = "#fcf8ec"
 pub const brown = "#a9713a"
@@ -41,4 +42,43 @@ pub fn label(height: Label) -> Html {
     {svg.text(vec2(0.0, 3.0), "{level_meters(height.level)}", font)}</g>
 
     """
+}
+
+// Trails have names as well as colors, since sheets are often copied in black and white.
+pub table Blaze | title: Str | color: Str {
+  fox           | "Fox"      | "#c62f2f"
+  hare          | "Hare"     | "#1f63b5"
+  ibex          | "Ibex"     | "#1d7a45"
+  lynx          | "Lynx"     | "#7d3fa8"
+  owl           | "Owl"      | "#30363d"
+}
+
+pub fn blaze(trail: Size) -> Blaze { Blaze.all[trail] }
+
+pub fn name_tag(middle: Place, trail: Blaze) -> Html {
+  font = Font { size: 10.5, color: "#fff", is_bold: true, anchor: :middle }
+  """
+    <rect x="{number(middle.x - 17.0)}" y="{number(middle.y - 7.5)}" width="34" height="15" rx="7.5" fill="{trail.color}"/>
+    {svg.text(middle + vec2(0.0, 3.7), trail.title, font)}
+    """
+}
+
+// A triangle that points the way.
+pub fn start_mark(at: Place, way: Place, color: Str) -> Html {
+  side = way.perpendicular() * 5.0
+  corners = [at + way * 6.5, at - way * 4.0 + side, at - way * 4.0 - side]
+  """
+    <polygon points="{svg.points(corners)}" fill="{color}"/>
+
+    """
+}
+
+pub fn finish_mark(at: Place, color: Str) -> Html { svg.ring(at, 3.6, color, 1.8) }
+
+pub fn trail(route: Route, color: Str) -> Html {
+  Html.join([
+    svg.line(route.places(), color, 2.0),
+    start_mark(route.start(), route.setting_off(), color),
+    finish_mark(route.finish(), color),
+  ])
 }

@@ -36,6 +36,14 @@ pub fn line(places: [Place], color: Str, width: F64) -> Html {
     """
 }
 
+// A white disk with a colored edge.
+pub fn ring(middle: Place, radius: F64, color: Str, width: F64) -> Html {
+  """
+    <circle cx="{number(middle.x)}" cy="{number(middle.y)}" r="{number(radius)}" fill="#fff" stroke="{color}" stroke-width="{number(width)}"/>
+
+    """
+}
+
 // Draws the parts with their origin at this place. The role says what they show.
 pub fn group(role: Str, at: Place, parts: [Html]) -> Html {
   """

@@ -1,0 +1,151 @@
+// Searches for a mountain and trails that make a fair puzzle.
+import random { Rng }
+import ./contours { Contour }
+import ./labels { Label }
+import ./lineup { Lineup }
+import ./misreading { Misreading }
+import ./mountain
+import ./profile { Profile }
+import ./route { Route }
+import ./terrain { Terrain }
+import ./trail { Trail }
+
+// The map has room for five trails, and each trail can be misread in two ways.
+pub type TrailCount = Int where 2 <= it <= 5
+pub type DecoyCount = Int where 0 <= it <= 10
+
+pub data Order { seed: u64, trails: TrailCount, decoys: DecoyCount } where decoys <= 2 * trails
+
+pub type Puzzle {
+  pub readonly order: Order,
+  pub readonly ground: Terrain,
+  pub readonly contours: List<Contour>,
+  pub readonly labels: List<Label>,
+  pub readonly lineup: Lineup,
+}
+  claim @lineup.trails.size == @order.trails
+  claim @lineup.choices.size == @order.trails + @order.decoys
+  // Every contour that a trail crosses has its height written on it.
+  claim every trail in @lineup.trails {
+    every crossing in trail.crossings {
+      any label in @labels { label.contour == crossing.contour }
+    }
+  }
+
+pub type NoPuzzle { seed: u64 }
+
+NoPuzzle is Shown {
+  fn text(self) -> LogLine { "seed {@seed} gave no fair puzzle, so try another" }
+}
+
+const mountains_to_try = 100
+const routes_to_try = 200_000  // on each mountain
+
+// A trail with fewer crossings is dull, and a profile that spans more intervals is cramped.
+const min_crossings = 7
+const max_span = 9
+
+fn fits_chart(profile: Profile) -> Bool {
+  (low, high) = profile.bounds()
+  high - low <= max_span
+}
+
+// Returns a way to invert each of the route's landforms. Valleys come first, and then the widest.
+fn inversions(route: Route, profile: Profile) -> List<Misreading> {
+  misreading.folds(route, profile)
+    .sorted_by(fold => (Int(fold.landform), fold.from - fold.to))
+    .map(fold => Misreading.inverted(fold))
+    .filter(mistake => misreading.decoy(profile, mistake) is some(decoy) and fits_chart(decoy))
+}
+
+// Tries one zigzag. The cheap tests come first, since few zigzags pass.
+fn try_trail(edit rng: Rng, ground: Terrain, contours: [Contour]) -> Trail? {
+  course = route.zigzag(edit rng, ground)
+  if not course.fits_on(ground) { return none }
+  profile = try trail.measure(course, ground)
+  if profile.levels.size < min_crossings or not fits_chart(profile) { return none }
+  if inversions(course, profile).is_empty() { return none }
+  Trail.of(course, profile, contours)
+}
+
+// Returns `count` trails that stay clear of each other, including the pool's last.
+fn fit_together(pool: [Trail], count: Int) -> List<Trail>? {
+  last = try pool.last()
+  if count == 1 { return [last] }
+
+  apart = pool[..pool.size - 1].filter(other => other.route.stays_clear_of(last.route))
+  for size in count - 1..=apart.size {
+    if fit_together(apart[..size], count - 1) is some(others) { return others + [last] }
+  }
+
+  none
+}
+
+// Keeps every good trail until some of them fit together, since one that's laid across the middle
+// of the map can leave no room for the rest.
+fn lay_trails(edit rng: Rng, ground: Terrain, contours: [Contour], count: Int) -> List<Trail>? {
+  var pool = List<Trail>()
+  for _ in 0..routes_to_try {
+    pool.push(try_trail(edit rng, ground, contours) else continue)
+    if fit_together(pool, count) is some(trails) { return trails }
+  }
+
+  none
+}
+
+// Gives each trail one decoy before any gets a second, and uses both kinds about equally.
+fn deal_decoys(edit rng: Rng, edit lineup: Lineup, count: DecoyCount) {
+  claim identical(lineup.trails, old lineup.trails)
+
+  var turns = List.filled_by(lineup.trails.size, i => i)
+  rng.shuffle(edit turns)
+  for n in 0..count {
+    turn = n % turns.size
+    trail = turns[turn]
+    mistakes: List<Misreading> = if (turn + n / turns.size) % 2 == 0 {
+      inversions(lineup.trails[trail].route, lineup.trails[trail].profile)
+    } else {
+      [:reversed]
+    }
+
+    for mistake in mistakes {
+      if lineup.add_decoy(trail, mistake) { break }
+    }
+  }
+}
+
+fn shows_heights(labels: [Label], trail: Trail) -> Bool {
+  trail.crossings.all(crossing => labels.any(label => label.contour == crossing.contour))
+}
+
+fn try_mountain(edit rng: Rng, order: Order) -> Puzzle? {
+  claim if result is some(puzzle) { puzzle.order == order }
+
+  ground = mountain.generate(edit rng)
+  lines = contours.trace(ground)
+
+  // A hollow looks just like a hilltop, and real slopes seldom have one.
+  if lines.any(line => line.is_hollow()) { return none }
+
+  var lineup = Lineup.new()
+  for trail in try lay_trails(edit rng, ground, lines, order.trails) { _ = lineup.add_trail(trail) }
+  if lineup.trails.size != order.trails { return none }
+  deal_decoys(edit rng, edit lineup, order.decoys)
+  lineup.shuffle(edit rng)
+  if lineup.choices.size != order.trails + order.decoys { return none }
+
+  heights = labels.place(ground, lines, lineup.trails.flat_map(trail => trail.route.footprint()))
+  if not lineup.trails.all(trail => shows_heights(heights, trail)) { return none }
+  Puzzle { order, ground, contours: lines, labels: heights, lineup }
+}
+
+pub fn make(order: Order) -> Puzzle uses nothing {
+  claim if succeeds { result.order == order }
+
+  var rng = random.new(order.seed)
+  for _ in 0..mountains_to_try {
+    if try_mountain(edit rng, order) is some(puzzle) { return puzzle }
+  }
+
+  fail NoPuzzle { seed: order.seed }
+}

@@ -1,0 +1,33 @@
+test "a puzzle of every size has its trails, and decoys of both kinds for each" {
+  trails = each(2..=5)
+  lineup = make(Order { seed: 1, trails, decoys: 2 * trails }).lineup
+  for trail in 0..trails {
+    mistakes = lineup.choices.filter(choice => choice.trail == trail).map(choice => choice.mistake)
+    expect mistakes.size == 3 and mistakes.has(none) and mistakes.has(:reversed)
+  }
+}
+
+test "a puzzle can have no decoys" {
+  expect make(Order { seed: 1, trails: 2, decoys: 0 }).lineup.choices.size == 2
+}
+
+test "trails don't meet, and the map has no hollows" {
+  puzzle = make(Order { seed: each(1, 2, 3), trails: 4, decoys: 5 })
+  expect not puzzle.contours.any(contour => contour.is_hollow())
+  for i, trail in puzzle.lineup.trails {
+    for other in puzzle.lineup.trails[..i] {
+      for leg in trail.route.legs() {
+        expect other.route.legs().all(other_leg => leg.gap(other_leg) > 20.0)
+      }
+    }
+  }
+}
+
+test "the first trail's answer turns up in every position" {
+  var seen = Set<Int>()
+  for seed in 0..16 {
+    seen.add(make(Order { seed: u64(seed), trails: 2, decoys: 1 }).lineup.answer(0))
+  }
+
+  expect seen.size == 3
+}
