@@ -27,3 +27,11 @@ test "a sheet that can't be saved exits with 3" with scenarios {
     expect failed.exit_code == 3 and failed.stderr.contains("no such file or folder")
   })
 }
+
+test "the command at the foot of a sheet makes it again" with scenarios {
+  with_tool(() => {
+    sheet = run_command("--trails 2").stdout
+    (_, some(rest)) = sheet.cut_text(">contours --seed") else panic("the sheet has a footer")
+    expect run_command("--seed{rest.cut('<').0}").stdout == sheet
+  })
+}

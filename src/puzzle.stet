@@ -16,6 +16,11 @@ pub type DecoyCount = Int where 0 <= it <= 10
 
 pub data Order { seed: u64, trails: TrailCount, decoys: DecoyCount } where decoys <= 2 * trails
 
+// The command that makes this puzzle again.
+pub fn Order.command(self) -> Text {
+  "contours --seed {@seed} --trails {@trails} --decoys {@decoys}"
+}
+
 pub type Puzzle {
   pub readonly order: Order,
   pub readonly ground: Terrain,

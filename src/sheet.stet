@@ -1,12 +1,18 @@
 // Draws the practice sheet.
 import markup
 import vectors { vec2 }
+import ./chart { Chart }
+import ./lineup
 import ./map_art
 import ./puzzle { Puzzle }
-import ./svg { Font, margin }
+import ./profile { Profile }
+import ./svg { Font, content_width, margin }
+import ./terrain { Place, level_meters, meters_per_pixel }
 
 const title = "Read the Mountain's Contours"
-const map_top = 92.0
+const task = "Which profile belongs to which trail? Follow each trail from its start, and note the contours that it crosses."
+const map_top = 84.0
+const row_height = 160.0
 
 fn map(puzzle: Puzzle) -> Html {
   var parts: List<Html> = [map_art.land(puzzle.ground, puzzle.contours)]
@@ -22,9 +28,65 @@ fn map(puzzle: Puzzle) -> Html {
   svg.group("map", vec2(margin, map_top), parts)
 }
 
-pub fn draw(puzzle: Puzzle) -> Text {
-  svg.page(title, map_top + puzzle.ground.depth(), [
-    svg.text(vec2(margin, 52.0), title, Font { size: 22.0, is_bold: true }),
-    map(puzzle),
+fn legend(top: F64) -> Html {
+  font = Font { size: 10.0, color: svg.faint_ink }
+  bar_left = content_width - 500.0 / F64(meters_per_pixel)
+  bar = [
+    vec2(bar_left, -6.0),
+    vec2(bar_left, -1.0),
+    vec2(content_width, -1.0),
+    vec2(content_width, -6.0),
+  ]
+  svg.group("legend", vec2(margin, top), [
+    map_art.start_mark(vec2(5.0, -3.5), vec2(1.0, 0.0), svg.ink),
+    svg.text(vec2(16.0, 0.0), "start", font),
+    map_art.finish_mark(vec2(58.0, -3.5), svg.ink),
+    svg.text(vec2(67.0, 0.0), "finish", font),
+    svg.line([vec2(110.0, -3.5), vec2(132.0, -3.5)], map_art.brown, 1.0),
+    svg.text(vec2(138.0, 0.0), "contours every {level_meters(1)} m, with heights in meters", font),
+    svg.text(vec2(bar_left - 6.0, 0.0), "500 m", Font { ..font, anchor: :end }),
+    svg.line(bar, svg.ink, 1.0),
   ])
+}
+
+fn answer_blanks(trail_count: Int, top: F64) -> Html {
+  blanks = List.filled_by(trail_count, i => {
+    left = content_width * F64(i) / F64(trail_count)
+    Html.join([
+      map_art.name_tag(vec2(left + 17.0, -4.0), map_art.blaze(i)),
+      svg.text(vec2(left + 40.0, 0.0), "is profile", Font { size: 11.0 }),
+      svg.line([vec2(left + 89.0, 3.0), vec2(left + 124.0, 3.0)], svg.ink, 0.7),
+    ])
+  })
+
+  svg.group("blanks", vec2(margin, top), blanks)
+}
+
+// This only gets the profile and its position, so a decoy looks like any other.
+fn lettered_chart(profile: Profile, position: Size, span: Int, at: Place, width: F64) -> Html {
+  plot = Chart.around(profile.bounds(), span, vec2(width - chart.axis_width, row_height - 41.0))
+  svg.group("profile", at + vec2(chart.axis_width, 18.0), [
+    svg.text(vec2(0.0, -5.0), "{lineup.letter(position)}", Font { size: 14.0, is_bold: true }),
+    plot.draw(profile, svg.ink),
+  ])
+}
+
+pub fn draw(puzzle: Puzzle) -> Text {
+  choices = puzzle.lineup.choices
+  map_bottom = map_top + puzzle.ground.depth()
+  var parts: List<Html> = [
+    svg.heading(title, task),
+    map(puzzle),
+    legend(map_bottom + 17.0),
+    answer_blanks(puzzle.lineup.trails.size, map_bottom + 53.0),
+  ]
+
+  columns = if choices.size <= 6 { 2 } else { 3 }
+  grid = svg.Grid { top: map_bottom + 76.0, columns, row_height }
+  span = chart.common_span(choices)
+  for i, choice in choices {
+    parts.push(lettered_chart(choice.profile, i, span, grid.corner(i), grid.cell_width()))
+  }
+
+  svg.page(title, parts, grid.bottom(choices.size), footer: puzzle.order.command())
 }

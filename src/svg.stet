@@ -1,11 +1,13 @@
 // The pieces of SVG that every page uses. Sizes are in pixels, at 96 to the inch.
 import markup
+import vectors { vec2 }
 import ./terrain { Place }
 
 // An A4 page, with a margin at each side.
-pub const page_width = 794.0
-pub const a4_height = 1123.0
+const page_width = 794.0
+const a4_height = 1123.0
 pub const margin = 33.0
+pub const content_width = page_width - 2.0 * margin
 
 pub const ink = "#26221e"
 pub const faint_ink = "#6b645b"
@@ -53,15 +55,38 @@ pub fn group(role: Str, at: Place, parts: [Html]) -> Html {
     """
 }
 
-// Returns a whole file, which is as tall as A4 unless its parts need more.
-pub fn page(title: Str, needed_height: F64, parts: [Html]) -> Text {
-  height = max(needed_height, a4_height)
+pub fn heading(title: Str, instructions: Str) -> Html {
+  Html.join([
+    text(vec2(margin, 52.0), title, Font { size: 22.0, is_bold: true }),
+    text(vec2(margin, 72.0), instructions, Font { size: 12.0 }),
+  ])
+}
+
+// Cells that fill the page's width, a row at a time.
+pub data Grid { top: F64, columns: Int, row_height: F64 }
+
+const gutter = 18.0
+
+pub fn Grid.cell_width(self) -> F64 { (content_width + gutter) / F64(@columns) - gutter }
+
+pub fn Grid.corner(self, cell: Size) -> Place {
+  left = margin + F64(cell % @columns) * (@cell_width() + gutter)
+  vec2(left, @top + F64(cell / @columns) * @row_height)
+}
+
+pub fn Grid.bottom(self, cells: Size) -> F64 { @top + F64(cells.ceil_div(@columns)) * @row_height }
+
+// Returns a whole file, which is as tall as A4 unless its parts reach lower.
+pub fn page(title: Str, parts: [Html], parts_bottom: F64, footer: Str) -> Text {
+  height = max(parts_bottom + 40.0, a4_height)
+  small_print = Font { size: 8.5, color: faint_ink, anchor: :end }
+  footnote = text(vec2(page_width - margin, height - 28.0), footer, small_print)
   millimeters = (height * 210.0 / page_width).round()
   file: Html = """
     <svg xmlns="http://www.w3.org/2000/svg" width="210mm" height="{number(millimeters)}mm" viewBox="0 0 {number(page_width)} {number(height)}" font-family="Helvetica, Arial, 'Liberation Sans', sans-serif" stroke-linejoin="round" stroke-linecap="round">
     <title>{title}</title>
     <rect width="100%" height="100%" fill="#fff"/>
-    {Html.join(parts)}</svg>
+    {Html.join(parts)}{footnote}</svg>
 
     """
   file.xml()

@@ -1,0 +1,77 @@
+// Draws a profile against its contour heights. The origin is the plot's top left corner.
+import markup
+import vectors { vec2 }
+import ./lineup { Choice }
+import ./map_art
+import ./profile { Profile }
+import ./route { trail_length }
+import ./svg { Font }
+import ./terrain { Level, Place, interval, level_meters, meters_per_pixel }
+
+// The room that the heights need to the left of a plot.
+pub const axis_width = 27.0
+
+// The plot shows `span` intervals, from the level `floor` up.
+pub data Chart { size: Place, floor: Level, span: Int }
+
+// All the profiles on a page get this many intervals, so that they're drawn to one scale.
+pub fn common_span(choices: [Choice]) -> Int {
+  choices.map(choice => choice.profile.bounds()).map(((low, high)) => high - low).max()
+    else panic("a puzzle has profiles")
+}
+
+// Puts the levels from `low` to `high` in the middle of the plot.
+pub fn Chart.around(bounds: (Level, Level), span: Int, size: Place) -> Chart {
+  require bounds.1 - bounds.0 <= span
+
+  claim result.floor <= bounds.0 and bounds.1 <= result.floor + result.span
+
+  (low, high) = bounds
+  Chart { size, floor: low - (span - (high - low)) / 2, span }
+}
+
+// `step` is in pixels along the trail, and `height` is in centimeters.
+pub fn Chart.place(self, step: F64, height: Int) -> Place {
+  up = F64(height - @floor * interval) / F64(@span * interval)
+  @size * vec2(step / F64(trail_length), 1.0 - up)
+}
+
+pub fn Chart.curve(self, profile: Profile) -> List<Place> {
+  List.filled_by(profile.heights.size, step => @place(F64(step), profile.heights[step]))
+}
+
+fn Chart.height_axis(self) -> Html {
+  var parts = List<Html>()
+  for level in @floor..=@floor + @span {
+    left = @place(0.0, level * interval)
+    font = Font { size: 8.0, color: map_art.dark_brown, anchor: :end }
+    width = map_art.contour_width(level) * 0.6
+    parts.push(svg.line([left, left + vec2(@size.x, 0.0)], map_art.brown, width))
+    parts.push(svg.text(left + vec2(-4.0, 2.8), "{level_meters(level)}", font))
+  }
+
+  svg.group("heights", vec2(0.0, 0.0), parts)
+}
+
+fn Chart.distance_axis(self) -> Html {
+  kilometers = F64(trail_length * meters_per_pixel) / 1000.0
+  font = Font { size: 8.0, color: svg.faint_ink }
+  below = @size.y + 12.0
+  middle = @size.x / 2.0
+  Html.join([
+    svg.line([vec2(0.0, 0.0), vec2(0.0, @size.y), @size], svg.faint_ink, 0.7),
+    svg.line([vec2(middle, @size.y), vec2(middle, @size.y + 3.0)], svg.faint_ink, 0.7),
+    svg.text(vec2(0.0, below), "start", font),
+    svg.text(vec2(middle, below), "{kilometers / 2.0} km", Font { ..font, anchor: :middle }),
+    svg.text(vec2(@size.x, below), "finish", Font { ..font, anchor: :end }),
+  ])
+}
+
+pub fn Chart.draw(self, profile: Profile, color: Str) -> Html {
+  curve = @curve(profile)
+  ground = curve + [@size, vec2(0.0, @size.y)]
+  """
+    <polygon points="{svg.points(ground)}" fill="#efe7d0"/>
+    {@height_axis()}{@distance_axis()}{svg.group("curve", vec2(0.0, 0.0), [svg.line(curve, color, 1.4)])}
+    """
+}
