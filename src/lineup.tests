@@ -3,6 +3,8 @@ import ./misreading { Fold }
 import ./terrain { Terrain }
 import ./walks { route_through }
 
+const backward = Misreading { is_reversed: true }
+
 // Walks east or west over a ridge at x = 100, which has contours at x = 10, 30 and so on.
 fn across_ridge(from: Int, to: Int) -> Trail {
   ridge = Terrain(50, 10, (column, _) => 11_000 - 400 * (column - 25).abs())
@@ -25,27 +27,27 @@ test "a second trail with the same crossings is refused" {
 
 test "a reversed decoy is discarded if the walk crosses the same contours both ways" {
   var lineup = lineup_of(55, 144)
-  expect not lineup.add_decoy(0, :reversed)
+  expect not lineup.add_decoy(0, backward)
 }
 
 test "a decoy is discarded if it only differs between two contours" {
   var lineup = lineup_of(55, 125)
   crest = Fold { landform: :ridge, from: 43, turn: 45, to: 47, rim: 10_800 }
-  expect misreading.decoy(lineup.trails[0].profile, :inverted(crest)) is not none
-  expect not lineup.add_decoy(0, :inverted(crest))
+  expect misreading.decoy(lineup.trails[0].profile, Misreading { inverted: crest }) is not none
+  expect not lineup.add_decoy(0, Misreading { inverted: crest })
 }
 
 test "a decoy can't match another trail, whichever came first" {
   var trails_first = lineup_of(55, 125), decoy_first = lineup_of(55, 125)
   expect trails_first.add_trail(across_ridge(125, 55))
-  expect not trails_first.add_decoy(0, :reversed)
-  expect decoy_first.add_decoy(0, :reversed)
+  expect not trails_first.add_decoy(0, backward)
+  expect decoy_first.add_decoy(0, backward)
   expect not decoy_first.add_trail(across_ridge(125, 55))
 }
 
 test "the answer follows its profile through a shuffle" (seed: u64) {
   var lineup = lineup_of(55, 125), rng = random.new(seed)
-  expect lineup.add_decoy(0, :reversed)
+  expect lineup.add_decoy(0, backward)
   lineup.shuffle(edit rng)
   expect lineup.choices[lineup.answer(0)].mistake is none
 }

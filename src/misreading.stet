@@ -13,32 +13,17 @@ pub table Landform | rise: Int | opposite: Str {
 // `from`, turns at `turn`, and is back by `to`.
 pub data Fold { landform: Landform, from: Size, turn: Size, to: Size, rim: Int }
 
-pub type Misreading = reversed | inverted(Fold)
+// A reader may turn a landform upside down, walk from the wrong end, or do both.
+pub data Misreading { inverted: Fold? = none, is_reversed: Bool = false }
 
 // A zigzag turns from up to down at its bends even on a flat slope, so a turn only shows a landform
 // if it's this many pixels from them.
 const bend_distance = 10
 
-// Returns the heights that a reader who made this mistake would draw, or none if they'd go outside
-// the range of heights.
-pub fn misread(heights: [Height], mistake: Misreading) -> List<Height>? {
-  claim if mistake is :reversed { result is not none }
-  claim if result is some(drawn) {
-    drawn.size == heights.size and every i in 0..heights.size {
-      match mistake {
-        :reversed => drawn[i] == heights[heights.size - 1 - i]
-        :inverted(fold) if fold.from < i < fold.to => drawn[i] - fold.rim == fold.rim - heights[i]
-        :inverted(_) => drawn[i] == heights[i]
-      }
-    }
-  }
+// The most steps on each side of a seam that are rounded off.
+const seam_reach = 18
 
-  match mistake {
-    :reversed => heights.reversed()
-    :inverted(fold) => invert(heights, fold)
-  }
-}
-
+// Mirrors the fold about its rim, or returns none if that would go outside the range of heights.
 fn invert(heights: [Height], fold: Fold) -> List<Height>? {
   var drawn = List<Height>()
   for i, height in heights {
@@ -88,7 +73,35 @@ fn widest_fold(profile: Profile, crossing: Size) -> Fold? {
   widest
 }
 
-// Returns none if the false profile would be too close to call.
+// Mirroring leaves a sharp notch at each end of a fold, which would mark the profile as false. This
+// replaces one with a parabola, which stays between the two contours beside the rim.
+fn round_seam(edit heights: [Height], seam: Size, fold: Fold) {
+  room = min(min(seam_reach, (fold.turn - seam).abs()), min(seam, heights.size - 1 - seam))
+  var reach = 0
+  while reach < room
+      and (heights[seam - reach - 1] - fold.rim).abs() < interval / 2
+      and (heights[seam + reach + 1] - fold.rim).abs() < interval / 2 {
+    reach += 1
+  }
+
+  (before, notch, after) = (heights[seam - reach], heights[seam], heights[seam + reach])
+  for done in 1..2 * reach {
+    left = 2 * reach - done
+    heights[seam - reach + done] =
+      (left * left * before + 2 * left * done * notch + done * done * after) / (4 * reach * reach)
+  }
+}
+
+// Returns the profile that a reader who made this mistake would pick, or none if it would be too
+// close to call.
 pub fn decoy(truth: Profile, mistake: Misreading) -> Profile? {
-  Profile.of(try misread(truth.heights, mistake))
+  var heights = truth.heights
+  if mistake.inverted is some(fold) {
+    heights = try invert(heights, fold)
+    round_seam(edit heights, fold.from, fold)
+    round_seam(edit heights, fold.to, fold)
+  }
+
+  if mistake.is_reversed { heights.reverse() }
+  Profile.of(heights)
 }

@@ -1,25 +1,48 @@
-import ./walks { profile_of, route_through }
+import ./walks { profile_of, route_through, walk }
 
 fn straight_folds(profile: Profile) -> List<Fold> {
   folds(route_through([(0, 0), (profile.heights.size - 1, 0)]), profile)
 }
 
 test "a reversed walk crosses the same contours backward" {
-  expect decoy(profile_of([10, 70, 50]), :reversed) == profile_of([50, 70, 10])
+  expect decoy(profile_of([10, 70, 50]), Misreading { is_reversed: true })
+    == profile_of([50, 70, 10])
 }
 
 test "a valley is misread as a ridge that meets the lines at the same places" {
   truth = profile_of([95, 45, 130])
   [valley] = straight_folds(truth) else panic("there's one valley")
   expect valley == Fold { landform: :valley, from: 5, turn: 50, to: 95, rim: 9000 }
-  expect decoy(truth, :inverted(valley)) == profile_of([95, 90, 135, 90, 130])
+  expect invert(truth.heights, valley) == walk([95, 90, 135, 90, 130])
+  misread = decoy(truth, Misreading { inverted: valley }) else panic("it's readable")
+  expect misread.levels == [5, 6, 6, 5, 5, 6]
+  expect misread.steps == [15, 35, 66, 86, 105, 125]
+  expect truth.steps == [16, 36, 65, 85, 105, 125]
 }
 
 test "a ridge is misread as a valley" {
   truth = profile_of([45, 70, 25])
   [ridge] = straight_folds(truth) else panic("there's one ridge")
   expect ridge.landform == :ridge
-  expect decoy(truth, :inverted(ridge)) == profile_of([45, 50, 30, 50, 25])
+  expect invert(truth.heights, ridge) == walk([45, 50, 30, 50, 25])
+  expect decoy(truth, Misreading { inverted: ridge })?.levels == [2, 2, 2]
+}
+
+test "an inverted fold has no notches, and keeps the walk's two ends" {
+  truth = profile_of([95, 45, 130])
+  fold = straight_folds(truth)[0]
+  heights = (decoy(truth, Misreading { inverted: fold }) else panic("it's readable")).heights
+  expect heights.first() == 9500 and heights.last() == 13_000
+  for step in 1..heights.size - 1 {
+    bend = heights[step - 1] - 2 * heights[step] + heights[step + 1]
+    expect step == fold.turn or bend.abs() <= 25
+  }
+}
+
+test "both mistakes can be made at once" {
+  truth = profile_of([95, 45, 130])
+  both = Misreading { inverted: straight_folds(truth)[0], is_reversed: true }
+  expect decoy(truth, both)?.levels == [6, 5, 5, 6, 6, 5]
 }
 
 test "a fold stops short of the next landform" {
@@ -38,5 +61,5 @@ test "a dip at a bend of the trail isn't a valley" {
 
 test "no decoy goes below the sea" {
   truth = profile_of([5, 50, 5])
-  expect decoy(truth, :inverted(straight_folds(truth)[0])) is none
+  expect decoy(truth, Misreading { inverted: straight_folds(truth)[0] }) is none
 }

@@ -59,7 +59,7 @@ fn fits_chart(profile: Profile) -> Bool {
 fn inversions(route: Route, profile: Profile) -> List<Misreading> {
   misreading.folds(route, profile)
     .sorted_by(fold => (Int(fold.landform), fold.from - fold.to))
-    .map(fold => Misreading.inverted(fold))
+    .map(fold => Misreading { inverted: fold })
     .filter(mistake => misreading.decoy(profile, mistake) is some(decoy) and fits_chart(decoy))
 }
 
@@ -98,23 +98,30 @@ fn lay_trails(edit rng: Rng, ground: Terrain, contours: [Contour], count: Int) -
   none
 }
 
+// Adds the first of the trail's inversions that the lineup accepts, and returns it.
+fn add_inversion(edit lineup: Lineup, trail: Size) -> Misreading? {
+  for mistake in inversions(lineup.trails[trail].route, lineup.trails[trail].profile) {
+    if lineup.add_decoy(trail, mistake) { return mistake }
+  }
+
+  none
+}
+
 // Gives each trail one decoy before any gets a second, and uses both kinds about equally.
 fn deal_decoys(edit rng: Rng, edit lineup: Lineup, count: DecoyCount) {
-  claim identical(lineup.trails, old lineup.trails)
-
-  var turns = List.filled_by(lineup.trails.size, i => i)
-  rng.shuffle(edit turns)
-  for n in 0..count {
-    turn = n % turns.size
-    trail = turns[turn]
-    mistakes: List<Misreading> = if (turn + n / turns.size) % 2 == 0 {
-      inversions(lineup.trails[trail].route, lineup.trails[trail].profile)
+  var trails = List.filled_by(lineup.trails.size, i => i)
+  rng.shuffle(edit trails)
+  for turn, trail in trails.first_items(count) {
+    if turn + trails.size < count {
+      // If the reversed decoy always came from the true profile, that would be the only one with
+      // two look-alikes, and nobody would need the map.
+      inversion = add_inversion(edit lineup, trail) else continue
+      inverted = if rng.chance(0.5) { inversion.inverted } else { none }
+      _ = lineup.add_decoy(trail, Misreading { inverted, is_reversed: true })
+    } else if turn % 2 == 0 {
+      _ = add_inversion(edit lineup, trail)
     } else {
-      [:reversed]
-    }
-
-    for mistake in mistakes {
-      if lineup.add_decoy(trail, mistake) { break }
+      _ = lineup.add_decoy(trail, Misreading { is_reversed: true })
     }
   }
 }

@@ -3,7 +3,9 @@ test "a puzzle of every size has its trails, and decoys of both kinds for each" 
   lineup = make(Order { seed: 1, trails, decoys: 2 * trails }).lineup
   for trail in 0..trails {
     mistakes = lineup.choices.filter(choice => choice.trail == trail).map(choice => choice.mistake)
-    expect mistakes.size == 3 and mistakes.has(none) and mistakes.has(:reversed)
+    expect mistakes.size == 3 and mistakes.has(none)
+    expect mistakes.any(mistake => mistake?.is_reversed == true)
+    expect mistakes.any(mistake => mistake?.is_reversed == false and mistake?.inverted is not none)
   }
 }
 
@@ -30,4 +32,12 @@ test "the first trail's answer turns up in every position" {
   }
 
   expect seen.size == 3
+}
+
+test "a profile's mirror image doesn't show that it's true" {
+  lineup = make(Order { seed: 1, trails: 5, decoys: 10 }).lineup
+  reversals =
+    lineup.choices.filter_map(choice => choice.mistake).filter(mistake => mistake.is_reversed)
+  expect reversals.any(mistake => mistake.inverted is none)
+  expect reversals.any(mistake => mistake.inverted is not none)
 }
