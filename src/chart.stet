@@ -40,6 +40,14 @@ pub fn Chart.curve(self, profile: Profile) -> List<Place> {
   List.filled_by(profile.heights.size, step => @place(F64(step), profile.heights[step]))
 }
 
+// Returns where the curve meets the contour of this crossing.
+pub fn Chart.crossing(self, profile: Profile, crossing: Size) -> Place {
+  step = profile.steps[crossing]
+  line = profile.levels[crossing] * interval
+  (before, after) = (profile.heights[step - 1], profile.heights[step])
+  @place(F64(step - 1) + F64(line - before) / F64(after - before), line)
+}
+
 fn Chart.height_axis(self) -> Html {
   var parts = List<Html>()
   for level in @floor..=@floor + @span {

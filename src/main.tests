@@ -35,3 +35,26 @@ test "the command at the foot of a sheet makes it again" with scenarios {
     expect run_command("--seed{rest.cut('<').0}").stdout == sheet
   })
 }
+
+test "the key can be made later from the seed, and leaves the sheet as it was" with scenarios {
+  with_tool(() => {
+    sheet = run_command("-s 7 -t 2").stdout
+    expect run_command("-s 7 -t 2 --key key.svg") == CommandResult { stdout: sheet }
+    expect read_file("key.svg") is some(saved) and saved.contains("Contours: Key")
+  })
+}
+
+test "the sheet and the key can't share a file" with scenarios {
+  with_tool(() => {
+    refused = run_command("-s 7 --out both.svg --key ./both.svg")
+    expect refused.exit_code == 2 and refused.stderr.contains("the same file")
+    expect read_file("both.svg") is none
+  })
+}
+
+test "no sheet is printed if its key can't be saved" with scenarios {
+  with_tool(() => {
+    failed = run_command("-s 7 -t 2 --key missing/key.svg")
+    expect failed.exit_code == 3 and failed.stdout == ""
+  })
+}

@@ -82,3 +82,15 @@ pub fn trail(route: Route, color: Str) -> Html {
     finish_mark(route.finish(), color),
   ])
 }
+
+// An arrow that points north, with an N at its tip.
+pub fn compass(middle: Place, north: Place) -> Html {
+  tip = middle + north * 1.5
+  barb = north.perpendicular() * 2.2
+  font = Font { size: 8.0, color: svg.faint_ink, anchor: :middle }
+  Html.join([
+    svg.line([middle - north * 8.0, tip], svg.faint_ink, 0.8),
+    svg.line([tip - north * 3.5 + barb, tip, tip - north * 3.5 - barb], svg.faint_ink, 0.8),
+    svg.text(middle + north * 6.0 + vec2(0.0, 2.8), "N", font),
+  ])
+}

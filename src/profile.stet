@@ -13,9 +13,15 @@ pub type Profile {
 }
   claim @levels == levels_crossed(@heights)
   claim every i in 1..@levels.size { (@levels[i] - @levels[i - 1]).abs() <= 1 }
+  claim @steps.size == @levels.size
+  claim every i in 0..@steps.size { is_crossed_at(@heights, @steps[i], @levels[i]) }
   claim every i in 0..@heights.size {
     if not is_on_slope(@heights, i) { 400 <= @heights[i] % 2000 <= 1600 }
   }
+
+pub spec fn is_crossed_at(heights: [Height], step: Int, level: Level) -> Bool {
+  0 < step < heights.size and (heights[step - 1] < level * 2000) != (heights[step] < level * 2000)
+}
 
 // The walk goes straight on up, or straight on down, through this height.
 pub spec fn is_on_slope(heights: [Height], i: Int) -> Bool {

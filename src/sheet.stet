@@ -77,6 +77,7 @@ pub fn draw(puzzle: Puzzle) -> Text {
   var parts: List<Html> = [
     svg.heading(title, task),
     map(puzzle),
+    map_art.compass(vec2(margin + content_width - 8.0, map_top - 14.0), vec2(0.0, -1.0)),
     legend(map_bottom + 17.0),
     answer_blanks(puzzle.lineup.trails.size, map_bottom + 53.0),
   ]
