@@ -75,11 +75,11 @@ fn Chart.distance_axis(self) -> Html {
   ])
 }
 
-pub fn Chart.draw(self, profile: Profile, color: Str) -> Html {
+pub fn Chart.draw(self, profile: Profile) -> Html {
   curve = @curve(profile)
   ground = curve + [@size, vec2(0.0, @size.y)]
   """
     <polygon points="{svg.points(ground)}" fill="#efe7d0"/>
-    {@height_axis()}{@distance_axis()}{svg.group("curve", vec2(0.0, 0.0), [svg.line(curve, color, 1.4)])}
+    {@height_axis()}{@distance_axis()}{svg.group("curve", vec2(0.0, 0.0), [svg.line(curve, svg.ink, 1.4)])}
     """
 }

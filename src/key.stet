@@ -3,6 +3,7 @@
 import markup
 import vectors { vec2 }
 import ./chart { Chart, axis_width }
+import ./decoy_notes
 import ./lineup
 import ./map_art
 import ./puzzle { Puzzle }
@@ -104,7 +105,7 @@ fn panel(puzzle: Puzzle, index: Size, span: Int, at: Place, width: F64) -> Html 
       is_bold: true,
     }),
     svg.group("piece", strip_corner, [strip(trail.route, view, strip_size, blaze.color)]),
-    svg.group("profile", chart_corner, [plot.draw(profile, svg.ink)]),
+    svg.group("profile", chart_corner, [plot.draw(profile)]),
   ]
   for i, crossing in trail.crossings {
     on_strip = strip_corner + view.place(crossing.place)
@@ -128,5 +129,7 @@ pub fn draw(puzzle: Puzzle) -> Text {
     parts.push(panel(puzzle, i, span, grid.corner(i), grid.cell_width()))
   }
 
-  svg.page(title, parts, grid.bottom(puzzle.lineup.trails.size), footer: puzzle.order.command())
+  (decoys, bottom) = decoy_notes.draw(puzzle.lineup, grid.bottom(puzzle.lineup.trails.size))
+  parts.push(decoys)
+  svg.page(title, parts, bottom, footer: puzzle.order.command())
 }

@@ -67,7 +67,7 @@ fn lettered_chart(profile: Profile, position: Size, span: Int, at: Place, width:
   plot = Chart.around(profile.bounds(), span, vec2(width - chart.axis_width, row_height - 41.0))
   svg.group("profile", at + vec2(chart.axis_width, 18.0), [
     svg.text(vec2(0.0, -5.0), "{lineup.letter(position)}", Font { size: 14.0, is_bold: true }),
-    plot.draw(profile, svg.ink),
+    plot.draw(profile),
   ])
 }
 

@@ -38,6 +38,13 @@ pub fn line(places: [Place], color: Str, width: F64) -> Html {
     """
 }
 
+pub fn dotted_line(places: [Place], color: Str, width: F64) -> Html {
+  """
+    <g stroke-dasharray="0.1 3">{line(places, color, width)}</g>
+
+    """
+}
+
 // A white disk with a colored edge.
 pub fn ring(middle: Place, radius: F64, color: Str, width: F64) -> Html {
   """
