@@ -140,3 +140,8 @@ pub fn Contour.is_hollow(self) -> Bool {
   for i in 1..@points.size { area += @points[i - 1].cross(@points[i]) }
   @is_loop() and area > 0.0
 }
+
+// Whether this is a loop that's too small to make out.
+pub fn Contour.is_speck(self) -> Bool {
+  @is_loop() and @points.all(point => (point - @points[0]).length() < 12.0)
+}

@@ -74,3 +74,7 @@ test "contours stay apart on the steepest cliff" {
     if column == 0 and row == 1 { max_height } else { 0 }
   }))
 }
+
+test "a tiny loop is a speck" {
+  expect trace(pyramid(5000, -2000)).map(ring => ring.is_speck()) == [false, true]
+}

@@ -63,6 +63,12 @@ fn inversions(route: Route, profile: Profile) -> List<Misreading> {
     .filter(mistake => misreading.decoy(profile, mistake) is some(decoy) and fits_chart(decoy))
 }
 
+fn is_valley_as_ridge(mistake: Misreading) -> Bool { mistake.inverted?.landform == :valley }
+
+fn crosses_valley(trail: Trail) -> Bool {
+  inversions(trail.route, trail.profile).any(is_valley_as_ridge)
+}
+
 // Tries one zigzag. The cheap tests come first, since few zigzags pass.
 fn try_trail(edit rng: Rng, ground: Terrain, contours: [Contour]) -> Trail? {
   course = route.zigzag(edit rng, ground)
@@ -87,12 +93,16 @@ fn fit_together(pool: [Trail], count: Int) -> List<Trail>? {
 }
 
 // Keeps every good trail until some of them fit together, since one that's laid across the middle
-// of the map can leave no room for the rest.
+// of the map can leave no room for the rest. Ridges are much commoner than valleys, so it waits for
+// a group in which the newest trail crosses a valley.
 fn lay_trails(edit rng: Rng, ground: Terrain, contours: [Contour], count: Int) -> List<Trail>? {
   var pool = List<Trail>()
   for _ in 0..routes_to_try {
     pool.push(try_trail(edit rng, ground, contours) else continue)
-    if fit_together(pool, count) is some(trails) { return trails }
+    if not crosses_valley(pool[pool.size - 1]) { continue }
+    var trails = fit_together(pool, count) else continue
+    rng.shuffle(edit trails)
+    return trails
   }
 
   none
@@ -111,6 +121,11 @@ fn add_inversion(edit lineup: Lineup, trail: Size) -> Misreading? {
 fn deal_decoys(edit rng: Rng, edit lineup: Lineup, count: DecoyCount) {
   var trails = List.filled_by(lineup.trails.size, i => i)
   rng.shuffle(edit trails)
+
+  // The first turn always gets an inversion, so it goes to a trail that has a valley.
+  first = trails.find_where(trail => crosses_valley(lineup.trails[trail]))
+    else panic("lay_trails found one")
+  trails.swap(0, first)
   for turn, trail in trails.first_items(count) {
     if turn + trails.size < count {
       // If the reversed decoy always came from the true profile, that would be the only one with
@@ -136,8 +151,8 @@ fn try_mountain(edit rng: Rng, order: Order) -> Puzzle? {
   ground = mountain.generate(edit rng)
   lines = contours.trace(ground)
 
-  // A hollow looks just like a hilltop, and real slopes seldom have one.
-  if lines.any(line => line.is_hollow()) { return none }
+  // A hollow looks just like a hilltop, and real slopes seldom have one. A speck looks like dirt.
+  if lines.any(line => line.is_hollow() or line.is_speck()) { return none }
 
   var lineup = Lineup.new()
   for trail in try lay_trails(edit rng, ground, lines, order.trails) { _ = lineup.add_trail(trail) }
@@ -145,6 +160,10 @@ fn try_mountain(edit rng: Rng, order: Order) -> Puzzle? {
   deal_decoys(edit rng, edit lineup, order.decoys)
   lineup.shuffle(edit rng)
   if lineup.choices.size != order.trails + order.decoys { return none }
+
+  has_valley_decoy =
+    lineup.choices.any(choice => choice.mistake is some(mistake) and is_valley_as_ridge(mistake))
+  if order.decoys > 0 and not has_valley_decoy { return none }
 
   heights = labels.place(ground, lines, lineup.trails.flat_map(trail => trail.route.footprint()))
   if not lineup.trails.all(trail => shows_heights(heights, trail)) { return none }

@@ -41,3 +41,8 @@ test "a profile's mirror image doesn't show that it's true" {
   expect reversals.any(mistake => mistake.inverted is none)
   expect reversals.any(mistake => mistake.inverted is not none)
 }
+
+test "even a lone decoy mistakes a valley for a ridge" {
+  lineup = make(Order { seed: each(1, 2, 3, 4, 5), trails: 2, decoys: 1 }).lineup
+  expect lineup.choices.any(choice => choice.mistake?.inverted?.landform == :valley)
+}
