@@ -1,0 +1,185 @@
+#!/usr/bin/env python3
+"""Solves puzzles from their SVG alone, as a pupil would, and then checks each key.
+
+It shares no code with the program. Give it a number to try that many seeds at each size.
+"""
+import math
+import os
+import re
+import subprocess
+import sys
+import xml.etree.ElementTree as ElementTree
+from collections import defaultdict
+
+INTERVAL = 20
+
+
+def groups(node, role):
+    return node.findall(f".//{{*}}g[@class='{role}']")
+
+
+def lines(node):
+    return [
+        [tuple(map(float, pair.split(","))) for pair in line.get("points").split()]
+        for line in node.findall(".//{*}polyline")
+    ]
+
+
+def texts(node):
+    return [text.text for text in node.findall(".//{*}text")]
+
+
+def transform(node):
+    return [float(number) for number in re.findall(r"-?[\d.]+", node.get("transform"))]
+
+
+def pairs(items):
+    return zip(items, items[1:])
+
+
+def side(a, b, point):
+    return (b[0] - a[0]) * (point[1] - a[1]) - (b[1] - a[1]) * (point[0] - a[0])
+
+
+def distance(a, b, point):
+    dx, dy = b[0] - a[0], b[1] - a[1]
+    t = min(1, max(0, ((point[0] - a[0]) * dx + (point[1] - a[1]) * dy) / (dx * dx + dy * dy)))
+    return math.dist(point, (a[0] + t * dx, a[1] + t * dy))
+
+
+def crossings(path, contours):
+    """Returns the contour and the place of each crossing along a path."""
+    found = []
+    for a, b in pairs(path):
+        cuts = []
+        for index, contour in enumerate(contours):
+            for c, d in pairs(contour):
+                if (side(a, b, c) > 0) != (side(a, b, d) > 0):
+                    before, after = side(c, d, a), side(c, d, b)
+                    if (before > 0) != (after > 0):
+                        cuts.append((before / (before - after), index))
+        for t, index in sorted(cuts):
+            found.append((index, (a[0] + t * (b[0] - a[0]), a[1] + t * (b[1] - a[1]))))
+    return found
+
+
+def check_contours_stay_apart(contours):
+    squares = defaultdict(list)
+    for index, contour in enumerate(contours):
+        for a, b in pairs(contour):
+            for x in range(int(min(a[0], b[0]) // 8), int(max(a[0], b[0]) // 8) + 1):
+                for y in range(int(min(a[1], b[1]) // 8), int(max(a[1], b[1]) // 8) + 1):
+                    squares[x, y].append((index, a, b))
+    for pieces in squares.values():
+        for i, (one, a, b) in enumerate(pieces):
+            for other, c, d in pieces[:i]:
+                if one == other and {a, b} & {c, d}:
+                    continue
+                crosses = side(a, b, c) * side(a, b, d) < 0 and side(c, d, a) * side(c, d, b) < 0
+                gap = min(distance(a, b, c), distance(a, b, d), distance(c, d, a), distance(c, d, b))
+                assert not crosses and gap > 1e-6, f"contours meet near {a}"
+
+
+def read_labels(sheet, contours):
+    """Returns the height that's written on each labeled contour."""
+    heights = {}
+    for label in groups(sheet, "label"):
+        middle = transform(label)[:2]
+        [owner] = [
+            index
+            for index, contour in enumerate(contours)
+            if any(math.dist(point, middle) < 4 for point in contour)
+        ]
+        height = int(texts(label)[0])
+        assert height % INTERVAL == 0 and heights.setdefault(owner, height) == height
+    return heights
+
+
+def check_interval(contours, heights):
+    for y in range(21, 440, 40):
+        crossed = [index for index, _ in crossings([(0, y + 0.003), (728, y + 0.003)], contours)]
+        for one, other in pairs(crossed):
+            if one in heights and other in heights:
+                assert abs(heights[one] - heights[other]) in (0, INTERVAL), "a contour is skipped"
+
+
+def read_chart(chart, slip=0):
+    """Returns the height and the place of each crossing, with the curve `slip` pixels too low."""
+    [axis], [curve] = groups(chart, "heights"), lines(groups(chart, "curve")[0])
+    rules = [[(-1, a[1] - slip + 0.001), (999, b[1] - slip + 0.001)] for a, b in lines(axis)]
+    assert all(rules[-1][0][1] < y < rules[0][0][1] for _, y in curve), "a curve leaves its chart"
+    return [(int(texts(axis)[index]), place) for index, place in crossings(curve, rules)]
+
+
+def heights_of(found):
+    return [height for height, _ in found]
+
+
+def read_profiles(sheet):
+    """Returns the heights that each lettered profile crosses."""
+    charts = groups(sheet, "profile")
+    profiles = {texts(chart)[0]: heights_of(read_chart(chart)) for chart in charts}
+    for chart in charts:
+        for slip in (-2, 2):
+            assert heights_of(read_chart(chart, slip)) == profiles[texts(chart)[0]], "a close call"
+    shapes = {tuple((node.tag, node.get("class"), *node.keys()) for node in chart.iter()) for chart in charts}
+    assert len(shapes) == 1, "one profile is drawn differently from another"
+    return profiles
+
+
+def check_answer(answer, route, on_map):
+    """Checks that a panel of the key links each of these crossings to its profile."""
+    [piece], [strip], [chart] = (groups(answer, role) for role in ("piece", "strip", "profile"))
+    assert lines(strip) == [route]
+    left, top, degrees, scale, x, y = transform(strip)
+    turn = complex(math.cos(math.radians(degrees)), math.sin(math.radians(degrees))) * scale
+    on_chart, links = read_chart(chart), groups(answer, "link")
+    assert heights_of(on_chart) == heights_of(on_map) == [int(texts(link)[0]) for link in links]
+    for link, (_, map_place), (_, chart_place) in zip(links, on_map, on_chart):
+        [path] = lines(link)
+        start = (complex(*map_place) + complex(x, y)) * turn + complex(left, top)
+        assert abs(complex(*path[0]) - start - complex(*transform(piece))) < 0.2
+        assert abs(complex(*path[-1]) - complex(*chart_place) - complex(*transform(chart))) < 0.5
+
+
+def check_puzzle(seed, trail_count, decoy_count):
+    options = f"--seed {seed} --trails {trail_count} --decoys {decoy_count}"
+    print(options, flush=True)
+    command = [os.environ["PROGRAM"], *options.split(), "--out", "sheet.svg", "--key", "key.svg"]
+    subprocess.run(command, check=True)
+    sheet, key = (ElementTree.parse(name).getroot() for name in ("sheet.svg", "key.svg"))
+
+    contours = lines(groups(sheet, "contours")[0])
+    assert lines(groups(key, "contours")[0]) == contours
+    check_contours_stay_apart(contours)
+    heights = read_labels(sheet, contours)
+    check_interval(contours, heights)
+
+    profiles = read_profiles(sheet)
+    assert len({tuple(crossed) for crossed in profiles.values()}) == trail_count + decoy_count
+    trails, answers, walks = groups(sheet, "trail"), groups(key, "answer"), {}
+    assert len(trails) == len(answers) == trail_count
+    for trail, answer in zip(trails, answers):
+        [route], [name] = lines(trail), texts(trail)
+        on_map = [(heights[index], place) for index, place in crossings(route, contours)]
+        [letter] = [letter for letter, crossed in profiles.items() if crossed == heights_of(on_map)]
+        assert texts(answer)[:2] == [name, f"is profile {letter}"]
+        check_answer(answer, route, on_map)
+        walks[name] = profiles.pop(letter)
+
+    for decoy in groups(key, "decoy"):
+        letter, caption = texts(decoy)[:2]
+        crossed, truth = profiles.pop(letter), walks[caption.split()[0]]
+        assert heights_of(read_chart(decoy)) == crossed
+        forward = crossed[::-1] if "backward" in caption else crossed
+        changes = {(seen > real) - (seen < real) for seen, real in zip(forward, truth, strict=True)}
+        expected = {1} if "as a ridge" in caption else {-1} if "as a valley" in caption else set()
+        assert changes - {0} == expected, f"{letter} isn't {caption}"
+    assert not profiles, "the key doesn't explain every decoy"
+
+
+seed_count = int(sys.argv[1]) if len(sys.argv) > 1 else 3
+for size in [(2, 0), (3, 6), (4, 5), (5, 10)]:
+    for seed in range(seed_count):
+        check_puzzle(seed, *size)
+check_puzzle(2**64 - 1, 5, 10)
