@@ -60,8 +60,9 @@ proof fn rim_between_ends_is_left(a: Corner, b: Corner, piece: Piece, point: Poi
 
   claim is_left_of(piece, point)
 
+  // Any of the three points can come first, so begin with the one that's first around the rim.
   prove turn(p, q, r) == turn(q, r, p) == turn(r, p, q)
-  if from < middle < to {
+  if from < middle < to {  // One case for each point that can be first.
     rim_turns_clockwise(p, q, r)
   } else if middle < to < from {
     rim_turns_clockwise(q, r, p)
@@ -70,9 +71,7 @@ proof fn rim_between_ends_is_left(a: Corner, b: Corner, piece: Piece, point: Poi
   }
 
   prove turn(p, q, r)
-      == turn((piece.from.x, piece.from.y), (point.x, point.y), (piece.to.x, piece.to.y)) by {
-    cases b.row == a.row
-  }
+    == turn((piece.from.x, piece.from.y), (point.x, point.y), (piece.to.x, piece.to.y))
 }
 
 // This is positive if going from p to q to r turns clockwise on the page.
@@ -86,6 +85,7 @@ proof fn rim_turns_clockwise(p: (Int, Int), q: (Int, Int), r: (Int, Int)) {
 
   claim turn(p, q, r) > 0
 
+  // Whichever edges the points are on, the turn is made of products of lengths along them.
   if q.1 == 0 {
     prove turn(p, q, r) == (q.0 - p.0) * r.1
   } else if q.0 < cell_ticks {

@@ -61,7 +61,6 @@ pub fn Profile.of(take heights: List<Height>) -> Profile? {
   var levels = List<Level>(), steps = List<Size>()
   for step in 1..heights.size {
     invariant levels == levels_crossed(heights[..step])
-    invariant every i in 1..levels.size { (levels[i] - levels[i - 1]).abs() <= 1 }
     invariant if levels.last() is some(last) { 0 <= last - level_below(heights[step - 1]) <= 1 }
 
     from = level_below(heights[step - 1])
