@@ -16,3 +16,18 @@
 5. The key links every crossing on the map to the same crossing on the right profile.
 6. The sheet doesn't give the answers away.
 7. The same seed and options make the same puzzle, so I can print its key later.
+
+## Other rules
+- Contours are 20 m apart, and every fifth is heavier. The map has no shading, no closed hollows and
+  no loops too small to make out.
+- Every trail is 2 km long, and a sheet's profiles share one scale, so size is no clue.
+- Trails don't meet. Each crosses at least seven contours, and at least one valley or ridge.
+- A dip or a rise at a trail's bend isn't counted as a valley or a ridge.
+- Each trail gets one decoy before any gets a second. If there are any, one mistakes a valley for a
+  ridge.
+- When a trail has two decoys, the reversed one is made from the other decoy half the time, so that
+  comparing the three doesn't reveal the true one.
+- Changing `--trails` or `--decoys` may change the map too. A seed is only promised to repeat with
+  the same version of the program.
+- The key is saved before the sheet, and no sheet is written if that fails. Both replace an existing
+  file, and they can't be the same file.
