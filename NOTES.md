@@ -8,7 +8,7 @@
   contours, or only in how far apart its crossings are, is discarded.
 
 ## Rules that must always hold
-1. Contours never cross or touch.
+1. Contours never cross or touch, at the width that they're drawn.
 2. Neighboring contours differ by one fixed interval, or are at the same height. None is skipped.
 3. Each trail matches exactly one profile by the contours that it crosses, and the key names that one.
 4. I can rule out every decoy from what's printed. I never have to guess a contour's height, or
@@ -20,6 +20,8 @@
 ## Other rules
 - Contours are 20 m apart, and every fifth is heavier. The map has no shading, no closed hollows and
   no loops too small to make out.
+- At least half a pixel (0.13 mm) of paper shows between two contours, and between two parts of one
+  that are more than 4 pixels apart along it. Nearer parts are a bend, whose ink may overlap.
 - Every trail is 2 km long, and a sheet's profiles share one scale, so size is no clue.
 - Trails don't meet. Each crosses at least seven contours, and at least one valley or ridge.
 - A dip or a rise at a trail's bend isn't counted as a valley or a ridge.

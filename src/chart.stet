@@ -1,6 +1,7 @@
 // Draws a profile against its contour heights. The origin is the plot's top left corner.
 import markup
 import vectors { vec2 }
+import ./ink
 import ./lineup { Choice }
 import ./map_art
 import ./profile { Profile }
@@ -53,7 +54,7 @@ fn Chart.height_axis(self) -> Html {
   for level in @floor..=@floor + @span {
     left = @place(0.0, level * interval)
     font = Font { size: 8.0, color: map_art.dark_brown, anchor: :end }
-    width = map_art.contour_width(level) * 0.6
+    width = ink.contour_width(level) * 0.6
     parts.push(svg.line([left, left + vec2(@size.x, 0.0)], map_art.brown, width))
     parts.push(svg.text(left + vec2(-4.0, 2.8), "{level_meters(level)}", font))
   }

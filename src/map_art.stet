@@ -2,21 +2,15 @@
 import markup
 import vectors { vec2 }
 import ./contours { Contour }
+import ./ink { contour_width, is_heavy }
 import ./labels { Label }
 import ./route { Route }
 import ./svg { Font, number }
-import ./terrain { Level, Place, Terrain, level_meters }
+import ./terrain { Place, Terrain, level_meters }
 
 pub const paper = "#fcf8ec"
 pub const brown = "#a9713a"
 pub const dark_brown = "#7d4c1c"
-
-// As on most maps, every fifth contour is heavier.
-fn is_heavy(level: Level) -> Bool { level % 5 == 0 }
-
-pub fn contour_width(level: Level) -> F64 {
-  if is_heavy(level) { 1.4 } else { 0.7 }
-}
 
 pub fn land(ground: Terrain, contours: [Contour]) -> Html {
   lines = contours.map(contour => svg.line(contour.points, brown, contour_width(contour.level)))

@@ -1,6 +1,7 @@
 // Searches for a mountain and trails that make a fair puzzle.
 import random { Rng }
 import ./contours { Contour }
+import ./ink
 import ./labels { Label }
 import ./lineup { Lineup }
 import ./misreading { Misreading }
@@ -30,6 +31,8 @@ pub type Puzzle {
 }
   claim @lineup.trails.size == @order.trails
   claim @lineup.choices.size == @order.trails + @order.decoys
+  // The contours don't touch at the width that they're drawn.
+  claim ink.stays_apart(@contours)
   // Every contour that a trail crosses has its height written on it.
   claim every trail in @lineup.trails {
     every crossing in trail.crossings {
@@ -153,6 +156,7 @@ fn try_mountain(edit rng: Rng, order: Order) -> Puzzle? {
 
   // A hollow looks just like a hilltop, and real slopes seldom have one. A speck looks like dirt.
   if lines.any(line => line.is_hollow() or line.is_speck()) { return none }
+  if not ink.stays_apart(lines) { return none }
 
   var lineup = Lineup.new()
   for trail in try lay_trails(edit rng, ground, lines, order.trails) { _ = lineup.add_trail(trail) }

@@ -46,3 +46,10 @@ test "even a lone decoy mistakes a valley for a ridge" {
   lineup = make(Order { seed: each(1, 2, 3, 4, 5), trails: 2, decoys: 1 }).lineup
   expect lineup.choices.any(choice => choice.mistake?.inverted?.landform == :valley)
 }
+
+test "a mountain whose summit loops touch on the page is passed over" {
+  var rng = random.new(1024)
+  touching = contours.trace(mountain.generate(edit rng))
+  expect not ink.stays_apart(touching)
+  expect make(Order { seed: 1024, trails: 4, decoys: 5 }).contours != touching
+}

@@ -3,6 +3,7 @@
 
 It shares no code with the program. Give it a number to try that many seeds at each size.
 """
+import itertools
 import math
 import os
 import re
@@ -12,6 +13,8 @@ import xml.etree.ElementTree as ElementTree
 from collections import defaultdict
 
 INTERVAL = 20
+MIN_GAP = 0.5  # pixels of paper between two contours
+BEND = 4  # pixels along one contour, within which its ink may overlap
 
 
 def groups(node, role):
@@ -63,21 +66,28 @@ def crossings(path, contours):
     return found
 
 
-def check_contours_stay_apart(contours):
-    squares = defaultdict(list)
-    for index, contour in enumerate(contours):
+def check_ink_stays_apart(group):
+    """Checks that paper shows between the contours, at the widths that the SVG gives them."""
+    widths = [float(line.get("stroke-width")) for line in group.findall("{*}polyline")]
+    reach, squares, laps = max(widths) + MIN_GAP, defaultdict(list), []
+    for index, contour in enumerate(lines(group)):
+        along = 0
         for a, b in pairs(contour):
-            for x in range(int(min(a[0], b[0]) // 8), int(max(a[0], b[0]) // 8) + 1):
-                for y in range(int(min(a[1], b[1]) // 8), int(max(a[1], b[1]) // 8) + 1):
-                    squares[x, y].append((index, a, b))
+            end = along + math.dist(a, b)
+            spans = (range(int((min(u) - reach) // 8), int(max(u) // 8) + 1) for u in zip(a, b))
+            for square in itertools.product(*spans):
+                squares[square].append((index, a, b, along, end))
+            along = end
+        laps.append(along if contour[0] == contour[-1] else math.inf)
     for pieces in squares.values():
-        for i, (one, a, b) in enumerate(pieces):
-            for other, c, d in pieces[:i]:
-                if one == other and {a, b} & {c, d}:
-                    continue
-                crosses = side(a, b, c) * side(a, b, d) < 0 and side(c, d, a) * side(c, d, b) < 0
-                gap = min(distance(a, b, c), distance(a, b, d), distance(c, d, a), distance(c, d, b))
-                assert not crosses and gap > 1e-6, f"contours meet near {a}"
+        for (one, a, b, first, ended), (other, c, d, began, last) in itertools.combinations(pieces, 2):
+            between = min(began - ended, laps[one] - (last - first)) if one == other else math.inf
+            if between < 1e-6:
+                continue
+            needed = (widths[one] + widths[other]) / 2 + MIN_GAP if between > BEND + 1e-6 else 2e-6
+            crosses = side(a, b, c) * side(a, b, d) < 0 and side(c, d, a) * side(c, d, b) < 0
+            gap = min(distance(a, b, c), distance(a, b, d), distance(c, d, a), distance(c, d, b))
+            assert not crosses and gap > needed - 1e-6, f"contours meet near {a}"
 
 
 def read_labels(sheet, contours):
@@ -151,7 +161,9 @@ def check_puzzle(seed, trail_count, decoy_count):
 
     contours = lines(groups(sheet, "contours")[0])
     assert lines(groups(key, "contours")[0]) == contours
-    check_contours_stay_apart(contours)
+    # A mitered corner or a square end would reach farther than half a line's width.
+    assert sheet.get("stroke-linejoin") == sheet.get("stroke-linecap") == "round"
+    check_ink_stays_apart(groups(sheet, "contours")[0])
     heights = read_labels(sheet, contours)
     check_interval(contours, heights)
 
@@ -183,3 +195,4 @@ for size in [(2, 0), (3, 6), (4, 5), (5, 10)]:
     for seed in range(seed_count):
         check_puzzle(seed, *size)
 check_puzzle(2**64 - 1, 5, 10)
+check_puzzle(1024, 4, 5)  # Two summit loops touch on the first mountain that this seed tries.
