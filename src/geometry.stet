@@ -39,3 +39,14 @@ pub fn Segment.gap(self, other: Segment) -> F64 {
     min(other.distance_to(@from), other.distance_to(@to)),
   )
 }
+
+// Whether the gap is less than this distance. It's quick for segments that are far apart.
+pub inline fn Segment.is_within(self, other: Segment, distance: F64) -> Bool {
+  past = other.from.min(other.to) - @from.max(@to)
+  short = @from.min(@to) - other.from.max(other.to)
+  past.x < distance
+    and past.y < distance
+    and short.x < distance
+    and short.y < distance
+    and @gap(other) < distance
+}

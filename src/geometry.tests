@@ -18,3 +18,12 @@ test "a line that bends exactly on a segment crosses it once" {
   bent = segments([vec2(1.0, -1.0), vec2(2.0, 0.0), vec2(1.0, 1.0)])
   expect bent.filter_map(part => east.crossing(part)) == [0.25]
 }
+
+type Coordinate = Int where 0 <= it <= 9
+
+test "the quick test of a gap agrees with measuring it" (ends: [Coordinate; 8], whole: Coordinate) {
+  one = segment(F64(ends[0]), F64(ends[1]), F64(ends[2]), F64(ends[3]))
+  other = segment(F64(ends[4]), F64(ends[5]), F64(ends[6]), F64(ends[7]))
+  distance = F64(whole) + 0.125
+  expect one.is_within(other, distance) == (one.gap(other) < distance)
+}

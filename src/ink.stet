@@ -37,8 +37,6 @@ fn strokes(contours: [Contour]) -> List<Stroke> {
 
 fn Stroke.west(self) -> F64 { min(@piece.from.x, @piece.to.x) }
 fn Stroke.east(self) -> F64 { max(@piece.from.x, @piece.to.x) }
-fn Stroke.north(self) -> F64 { min(@piece.from.y, @piece.to.y) }
-fn Stroke.south(self) -> F64 { max(@piece.from.y, @piece.to.y) }
 
 fn Stroke.shares_bend(self, other: Stroke) -> Bool {
   if @contour != other.contour { return false }
@@ -48,7 +46,7 @@ fn Stroke.shares_bend(self, other: Stroke) -> Bool {
 }
 
 fn Stroke.crowds(self, other: Stroke) -> Bool {
-  not @shares_bend(other) and @piece.gap(other.piece) < (@width + other.width) / 2.0 + min_gap
+  @piece.is_within(other.piece, (@width + other.width) / 2.0 + min_gap) and not @shares_bend(other)
 }
 
 // Whether bare paper shows between any two contours, and wherever one comes back beside itself.
@@ -58,10 +56,6 @@ pub fn stays_apart(contours: [Contour]) -> Bool {
   for i, stroke in eastward {
     for other in eastward[i + 1..] {
       if other.west() > stroke.east() + reach { break }
-      if other.north() > stroke.south() + reach or other.south() < stroke.north() - reach {
-        continue
-      }
-
       if stroke.crowds(other) { return false }
     }
   }

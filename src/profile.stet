@@ -41,12 +41,17 @@ pub spec fn levels_in_step(from: Level, to: Level) -> [Level] {
   if from <= to { range_list(from + 1, to + 1) } else { range_list(to + 1, from + 1).reversed() }
 }
 
-// Whether a walk ends, turns or goes level at a height that's too near a contour.
+// Whether a walk of `length` steps ends, turns or goes level at this step, too near a contour.
+pub fn is_close_call(step: Int, length: Int, height_at: fn(Int) -> Height) -> Bool {
+  height = height_at(step)
+  if clearance <= height % interval <= interval - clearance { return false }
+  if step == 0 or step == length { return true }
+  (height - height_at(step - 1)).sign() * (height_at(step + 1) - height).sign() != 1
+}
+
 fn has_close_call(heights: [Height]) -> Bool {
-  for i, height in heights {
-    if clearance <= height % interval <= interval - clearance { continue }
-    if i == 0 or i == heights.size - 1 { return true }
-    if (height - heights[i - 1]).sign() * (heights[i + 1] - height).sign() != 1 { return true }
+  for step in 0..heights.size {
+    if is_close_call(step, heights.size - 1, i => heights[i]) { return true }
   }
 
   false

@@ -69,5 +69,5 @@ pub fn Route.fits_on(self, ground: Terrain) -> Bool {
 
 pub fn Route.stays_clear_of(self, other: Route) -> Bool {
   others = other.footprint()
-  @footprint().all(part => others.all(other_part => part.gap(other_part) >= 21.0))
+  @footprint().all(part => others.all(other_part => not part.is_within(other_part, 21.0)))
 }

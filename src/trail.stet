@@ -1,9 +1,9 @@
 // Surveys a route twice, once over the ground and once over the drawn contours.
 import ./contours { Contour }
 import ./geometry { Segment }
-import ./profile { Profile }
+import ./profile { Profile, is_close_call }
 import ./route { Route }
-import ./terrain { Level, Place, Terrain }
+import ./terrain { Height, Level, Place, Terrain }
 
 // In pixels, how far a crossing has to be from the next one and from the trail's ends.
 const crossing_spacing = 13.0
@@ -31,7 +31,7 @@ fn approaches(leg: Segment, contours: [Contour]) -> List<Approach> {
   for index, contour in contours {
     for i in 1..contour.points.size {
       piece = Segment { from: contour.points[i - 1], to: contour.points[i] }
-      if leg.gap(piece) < graze_distance { near.push(Approach { contour: index, piece }) }
+      if leg.is_within(piece, graze_distance) { near.push(Approach { contour: index, piece }) }
     }
   }
 
@@ -70,10 +70,20 @@ fn is_spread_out(route: Route, places: [Place]) -> Bool {
   geometry.segments(stops).all(gap => gap.length() >= crossing_spacing)
 }
 
+fn height_along(route: Route, ground: Terrain, distance: Int) -> Height {
+  ground.height_at(route.place_at(distance))
+}
+
 // Returns the route's profile, or none if its crossings are crowded or too close to call.
 pub fn measure(route: Route, ground: Terrain) -> Profile? {
-  heights =
-    List.filled_by(route.length() + 1, distance => ground.height_at(route.place_at(distance)))
+  // Most routes have a close call at an end or a bend, which is quick to find.
+  for waypoint in route.waypoints {
+    if is_close_call(waypoint.distance, route.length(), at => height_along(route, ground, at)) {
+      return none
+    }
+  }
+
+  heights = List.filled_by(route.length() + 1, at => height_along(route, ground, at))
   profile = try Profile.of(heights)
   if is_spread_out(route, profile.steps.map(step => route.place_at(step))) { profile } else { none }
 }
