@@ -1,6 +1,11 @@
 # Notes
 
 ## Open questions
+- **How little may a curve's shape tell?** Rule 6 is taken to be about what a pupil can see at a
+  glance. A program that measures the curves can still tell an inverted landform from its true
+  profile: it climbs slightly less in all, and any sharp seam lies halfway between two contours.
+- **Should a lone decoy always be a valley read as a ridge?** It is, since the spec names that
+  mistake. But then a pupil who knows this can pick the lower of the two curves.
 - **Does "mistake a valley for a ridge" cover the opposite mistake too?** It's one confusion, so
   decoys make it both ways, and the key says which.
 - **What is "detail that the map doesn't show"?** It's taken to be anything but the heights of the
@@ -26,7 +31,8 @@
 - Trails don't meet. Each crosses at least seven contours, and at least one valley or ridge.
 - A dip or a rise at a trail's bend isn't counted as a valley or a ridge.
 - Each trail gets one decoy before any gets a second. If there are any, one mistakes a valley for a
-  ridge.
+  ridge. After that, ridges and valleys take turns as far as the trails allow.
+- A decoy has as many tops and dips as its true profile, and as many of them are pointed.
 - When a trail has two decoys, the reversed one is made from the other decoy half the time, so that
   comparing the three doesn't reveal the true one.
 - Changing `--trails` or `--decoys` may change the map too. A seed is only promised to repeat with

@@ -24,6 +24,11 @@ pub type Lineup { pub readonly trails: List<Trail> = [], pub readonly choices: L
       }
     }
   }
+  // A decoy has as many tops and dips as the true profile that it was made from.
+  claim every choice in @choices {
+    choice.trail < @trails.size
+      and (choice.mistake is none or choice.profile.looks_like(@trails[choice.trail].profile))
+  }
 
 pub fn Lineup.new() -> Lineup { Lineup {} }
 
@@ -48,14 +53,15 @@ pub fn Lineup.add_trail(edit self, take trail: Trail) -> Bool {
   true
 }
 
-// Adds a false profile, or discards it and returns false if the map couldn't rule it out.
+// Adds a false profile. It's discarded, and this returns false, if the map couldn't rule it out, or
+// if its shape could without the map.
 pub fn Lineup.add_decoy(edit self, trail: Size, mistake: Misreading) -> Bool {
   require trail < @trails.size
 
   claim @choices.size == old @choices.size + if result { 1 } else { 0 }
 
   profile = misreading.decoy(@trails[trail].profile, mistake) else return false
-  if not @can_tell_apart(profile) { return false }
+  if not @can_tell_apart(profile) or not profile.looks_like(@trails[trail].profile) { return false }
   @choices.push(Choice { profile, trail, mistake })
   true
 }

@@ -33,8 +33,19 @@ test "a reversed decoy is discarded if the walk crosses the same contours both w
 test "a decoy is discarded if it only differs between two contours" {
   var lineup = lineup_of(55, 125)
   crest = Fold { landform: :ridge, from: 43, turn: 45, to: 47, rim: 10_800 }
-  expect misreading.decoy(lineup.trails[0].profile, Misreading { inverted: crest }) is not none
+  dented = misreading.decoy(lineup.trails[0].profile, Misreading { inverted: crest })
+  expect dented is some(profile) and not lineup.can_tell_apart(profile)
   expect not lineup.add_decoy(0, Misreading { inverted: crest })
+}
+
+test "a decoy is discarded if it has more tops and dips than its trail" {
+  var lineup = lineup_of(55, 125)
+  walked = lineup.trails[0]
+  [ridge] = misreading.folds(walked.route, walked.profile) else panic("there's one ridge")
+  mistake = misreading.ways_to_invert(ridge)[each(0..3)]
+  expect misreading.decoy(walked.profile, mistake) is some(profile)
+    and lineup.can_tell_apart(profile)
+  expect not lineup.add_decoy(0, mistake)
 }
 
 test "a decoy can't match another trail, whichever came first" {

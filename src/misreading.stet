@@ -13,8 +13,14 @@ pub table Landform | rise: Int | opposite: Str {
 // `from`, turns at `turn`, and is back by `to`.
 pub data Fold { landform: Landform, from: Size, turn: Size, to: Size, rim: Int }
 
-// A reader may turn a landform upside down, walk from the wrong end, or do both.
-pub data Misreading { inverted: Fold? = none, is_reversed: Bool = false }
+// One end of a fold, where its mirror image joins the rest of the walk.
+pub type Seam = from | to
+
+// A reader may turn a landform upside down, walk from the wrong end, or do both. The landform's
+// seams are rounded off, apart from `sharp_seam`.
+pub data Misreading { inverted: Fold? = none, sharp_seam: Seam? = none, is_reversed: Bool = false }
+
+pub fn Misreading.inverts(self, landform: Landform) -> Bool { @inverted?.landform == landform }
 
 // A zigzag turns from up to down at its bends even on a flat slope, so a turn only shows a landform
 // if it's this many pixels from them.
@@ -92,14 +98,24 @@ fn round_seam(edit heights: [Height], seam: Size, fold: Fold) {
   }
 }
 
+// Returns the ways to draw a fold upside down, with the smoothest first. Rounding one seam can wipe
+// out a pointed top or dip beside it, and a sharp one at the other seam makes up for that.
+pub fn ways_to_invert(fold: Fold) -> List<Misreading> {
+  [
+    Misreading { inverted: fold },
+    Misreading { inverted: fold, sharp_seam: :from },
+    Misreading { inverted: fold, sharp_seam: :to },
+  ]
+}
+
 // Returns the profile that a reader who made this mistake would pick, or none if it would be too
 // close to call.
 pub fn decoy(truth: Profile, mistake: Misreading) -> Profile? {
   var heights = truth.heights
   if mistake.inverted is some(fold) {
     heights = try invert(heights, fold)
-    round_seam(edit heights, fold.from, fold)
-    round_seam(edit heights, fold.to, fold)
+    if mistake.sharp_seam != :from { round_seam(edit heights, fold.from, fold) }
+    if mistake.sharp_seam != :to { round_seam(edit heights, fold.to, fold) }
   }
 
   if mistake.is_reversed { heights.reverse() }

@@ -39,6 +39,13 @@ test "an inverted fold has no notches, and keeps the walk's two ends" {
   }
 }
 
+test "a sharp seam makes up for a pointed top that the other seam wipes out" {
+  truth = profile_of([25, 52, 25, 95])
+  valley = straight_folds(truth)[1]
+  expect ways_to_invert(valley).map(mistake => decoy(truth, mistake)?.looks_like(truth) == true)
+    == [false, false, true]
+}
+
 test "both mistakes can be made at once" {
   truth = profile_of([95, 45, 130])
   both = Misreading { inverted: straight_folds(truth)[0], is_reversed: true }

@@ -1,4 +1,5 @@
 // A side view of a walk, and the contours that it crosses.
+import ./outline { Outline }
 import ./terrain { Height, Level, interval, level_below }
 
 // A top, a bottom or an end that's nearer to a contour than this, 4 m, is too close to call on
@@ -85,4 +86,9 @@ pub fn Profile.bounds(self) -> (Level, Level) {
   lowest = @heights.min() else panic("a profile has a start")
   highest = @heights.max() else panic("a profile has a start")
   (level_below(lowest), level_below(highest) + 1)
+}
+
+// Whether the two have as many tops and dips, so that counting them can't show which is true.
+pub fn Profile.looks_like(self, other: Profile) -> Bool {
+  Outline.of(@heights) == Outline.of(other.heights)
 }

@@ -4,7 +4,7 @@ import ./contours { Contour }
 import ./ink
 import ./labels { Label }
 import ./lineup { Lineup }
-import ./misreading { Misreading }
+import ./misreading { Landform, Misreading }
 import ./mountain
 import ./profile { Profile }
 import ./route { Route }
@@ -58,18 +58,20 @@ fn fits_chart(profile: Profile) -> Bool {
   high - low <= max_span
 }
 
-// Returns a way to invert each of the route's landforms. Valleys come first, and then the widest.
+// Returns the fair ways to invert the route's landforms, with the widest first.
 fn inversions(route: Route, profile: Profile) -> List<Misreading> {
   misreading.folds(route, profile)
-    .sorted_by(fold => (Int(fold.landform), fold.from - fold.to))
-    .map(fold => Misreading { inverted: fold })
-    .filter(mistake => misreading.decoy(profile, mistake) is some(decoy) and fits_chart(decoy))
+    .sorted_by(fold => fold.from - fold.to)
+    .flat_map(misreading.ways_to_invert)
+    .filter(mistake => {
+      misreading.decoy(profile, mistake) is some(decoy)
+        and fits_chart(decoy)
+        and decoy.looks_like(profile)
+    })
 }
 
-fn is_valley_as_ridge(mistake: Misreading) -> Bool { mistake.inverted?.landform == :valley }
-
-fn crosses_valley(trail: Trail) -> Bool {
-  inversions(trail.route, trail.profile).any(is_valley_as_ridge)
+fn can_invert(trail: Trail, landform: Landform) -> Bool {
+  inversions(trail.route, trail.profile).any(mistake => mistake.inverts(landform))
 }
 
 // Tries one zigzag. The cheap tests come first, since few zigzags pass.
@@ -102,7 +104,7 @@ fn lay_trails(edit rng: Rng, ground: Terrain, contours: [Contour], count: Int) -
   var pool = List<Trail>()
   for _ in 0..routes_to_try {
     pool.push(try_trail(edit rng, ground, contours) else continue)
-    if not crosses_valley(pool[pool.size - 1]) { continue }
+    if not can_invert(pool[pool.size - 1], :valley) { continue }
     var trails = fit_together(pool, count) else continue
     rng.shuffle(edit trails)
     return trails
@@ -111,9 +113,17 @@ fn lay_trails(edit rng: Rng, ground: Terrain, contours: [Contour], count: Int) -
   none
 }
 
-// Adds the first of the trail's inversions that the lineup accepts, and returns it.
-fn add_inversion(edit lineup: Lineup, trail: Size) -> Misreading? {
-  for mistake in inversions(lineup.trails[trail].route, lineup.trails[trail].profile) {
+// An inverted valley lies above the true walk and an inverted ridge below it, so the two take
+// turns, or a pupil could always pick the lower curve. Valleys go first.
+fn next_landform(lineup: Lineup) -> Landform {
+  used = lineup.choices.filter_map(choice => choice.mistake?.inverted?.landform)
+  if 2 * used.count(landform => landform == :valley) <= used.size { :valley } else { :ridge }
+}
+
+// Adds one of the trail's inversions, of this landform if it can, and returns it.
+fn add_inversion(edit lineup: Lineup, trail: Size, wanted: Landform) -> Misreading? {
+  mistakes = inversions(lineup.trails[trail].route, lineup.trails[trail].profile)
+  for mistake in mistakes.sorted_by(mistake => not mistake.inverts(wanted)) {
     if lineup.add_decoy(trail, mistake) { return mistake }
   }
 
@@ -124,22 +134,24 @@ fn add_inversion(edit lineup: Lineup, trail: Size) -> Misreading? {
 fn deal_decoys(edit rng: Rng, edit lineup: Lineup, count: DecoyCount) {
   var trails = List.filled_by(lineup.trails.size, i => i)
   rng.shuffle(edit trails)
+  for turn in 0..min(count, trails.size) {
+    gets_two = turn + trails.size < count
+    if not gets_two and turn % 2 == 1 {
+      _ = lineup.add_decoy(trails[turn], Misreading { is_reversed: true })
+      continue
+    }
 
-  // The first turn always gets an inversion, so it goes to a trail that has a valley.
-  first = trails.find_where(trail => crosses_valley(lineup.trails[trail]))
-    else panic("lay_trails found one")
-  trails.swap(0, first)
-  for turn, trail in trails.first_items(count) {
-    if turn + trails.size < count {
+    wanted = next_landform(lineup)
+    if trails[turn..].find_where(trail => can_invert(lineup.trails[trail], wanted)) is some(later) {
+      trails.swap(turn, turn + later)
+    }
+
+    inversion = add_inversion(edit lineup, trails[turn], wanted) else continue
+    if gets_two {
       // If the reversed decoy always came from the true profile, that would be the only one with
       // two look-alikes, and nobody would need the map.
-      inversion = add_inversion(edit lineup, trail) else continue
-      inverted = if rng.chance(0.5) { inversion.inverted } else { none }
-      _ = lineup.add_decoy(trail, Misreading { inverted, is_reversed: true })
-    } else if turn % 2 == 0 {
-      _ = add_inversion(edit lineup, trail)
-    } else {
-      _ = lineup.add_decoy(trail, Misreading { is_reversed: true })
+      forward = if rng.chance(0.5) { inversion } else { Misreading {} }
+      _ = lineup.add_decoy(trails[turn], Misreading { ..forward, is_reversed: true })
     }
   }
 }
@@ -166,7 +178,7 @@ fn try_mountain(edit rng: Rng, order: Order) -> Puzzle? {
   if lineup.choices.size != order.trails + order.decoys { return none }
 
   has_valley_decoy =
-    lineup.choices.any(choice => choice.mistake is some(mistake) and is_valley_as_ridge(mistake))
+    lineup.choices.any(choice => choice.mistake is some(mistake) and mistake.inverts(:valley))
   if order.decoys > 0 and not has_valley_decoy { return none }
 
   heights = labels.place(ground, lines, lineup.trails.flat_map(trail => trail.route.footprint()))

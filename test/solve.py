@@ -5,39 +5,14 @@ It shares no code with the program. Give it a number to try that many seeds at e
 """
 import itertools
 import math
-import os
-import re
-import subprocess
 import sys
-import xml.etree.ElementTree as ElementTree
 from collections import defaultdict
+
+from pages import groups, lines, make_pages, pairs, texts, transform
 
 INTERVAL = 20
 MIN_GAP = 0.5  # pixels of paper between two contours
 BEND = 4  # pixels along one contour, within which its ink may overlap
-
-
-def groups(node, role):
-    return node.findall(f".//{{*}}g[@class='{role}']")
-
-
-def lines(node):
-    return [
-        [tuple(map(float, pair.split(","))) for pair in line.get("points").split()]
-        for line in node.findall(".//{*}polyline")
-    ]
-
-
-def texts(node):
-    return [text.text for text in node.findall(".//{*}text")]
-
-
-def transform(node):
-    return [float(number) for number in re.findall(r"-?[\d.]+", node.get("transform"))]
-
-
-def pairs(items):
-    return zip(items, items[1:])
 
 
 def side(a, b, point):
@@ -153,11 +128,7 @@ def check_answer(answer, route, on_map):
 
 
 def check_puzzle(seed, trail_count, decoy_count):
-    options = f"--seed {seed} --trails {trail_count} --decoys {decoy_count}"
-    print(options, flush=True)
-    command = [os.environ["PROGRAM"], *options.split(), "--out", "sheet.svg", "--key", "key.svg"]
-    subprocess.run(command, check=True)
-    sheet, key = (ElementTree.parse(name).getroot() for name in ("sheet.svg", "key.svg"))
+    sheet, key = make_pages(seed, trail_count, decoy_count)
 
     contours = lines(groups(sheet, "contours")[0])
     assert lines(groups(key, "contours")[0]) == contours

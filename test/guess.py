@@ -1,0 +1,81 @@
+#!/usr/bin/env python3
+"""Guesses which of two curves is true with no look at the map, and fails if that pays.
+
+Each decoy is set beside the true profile that it was made from. A clue gives each curve a number,
+and the guess is the curve with the lower one, or a coin if they look the same. A clue that's mostly
+wrong is as useful as one that's mostly right. Give this a number to try that many seeds.
+"""
+import sys
+from collections import defaultdict
+
+from pages import groups, lines, make_pages, pairs, texts
+
+
+def read_meters(chart):
+    [axis], [curve] = groups(chart, "heights"), lines(groups(chart, "curve")[0])
+    (low, high), (bottom, top) = map(int, texts(axis)[:2]), (rule[0][1] for rule in lines(axis)[:2])
+    return [low + (high - low) * (y - bottom) / (top - bottom) for _, y in curve]
+
+
+def turns(meters, rise):
+    """Returns the steps of the tops and dips, after smoothing out the ripples of up to `rise`."""
+    moves = [(step, b > a) for step, (a, b) in enumerate(pairs(meters)) if a != b]
+    stops = [0] + [step for (_, was_up), (step, is_up) in pairs(moves) if was_up != is_up]
+    stops.append(len(meters) - 1)
+    while len(stops) > 2:
+        size, at = min((abs(meters[a] - meters[b]), i) for i, (a, b) in enumerate(pairs(stops)))
+        if size > rise:
+            break
+        del stops[at + (at == len(stops) - 2) : at + 2 - (at == 0)]
+    return stops[1:-1]
+
+
+def kink(meters, step):
+    return abs(meters[max(step - 3, 0)] - 2 * meters[step] + meters[min(step + 3, len(meters) - 1)])
+
+
+def bumps(meters):
+    return pairs([0] + turns(meters, 1) + [len(meters) - 1])
+
+
+# Each clue's name, its number, the least difference in it that's seen, and how far from 50% it may be.
+CLUES = [
+    ("tops and dips", lambda m: len(turns(m, 0)), 1, 3),
+    ("tops and dips over 1 m", lambda m: len(turns(m, 1)), 1, 3),
+    ("tops and dips over 4 m", lambda m: len(turns(m, 4)), 1, 7),
+    ("pointed tops and dips", lambda m: sum(kink(m, step) > 1.2 for step in turns(m, 1)), 1, 7),
+    ("sharpest corner", lambda m: max(kink(m, step) for step in range(len(m))), 0.5, 12),
+    ("smallest bump", lambda m: min(abs(m[a] - m[b]) for a, b in bumps(m)), 3, 12),
+    ("narrowest bump", lambda m: min(b - a for a, b in bumps(m)), 6, 12),
+    ("range of heights", lambda m: max(m) - min(m), 3, 12),
+    ("mean height", lambda m: sum(m) / len(m), 1, 12),
+    ("climb from start to finish", lambda m: m[-1] - m[0], 3, 12),
+]
+
+
+def look_alikes(seed):
+    """Yields each decoy's kind, the true curve and the false one, for a sheet with the defaults."""
+    sheet, key = make_pages(seed, 4, 5)
+    curves = {texts(chart)[0]: read_meters(chart) for chart in groups(sheet, "profile")}
+    truths = {texts(answer)[0]: curves[texts(answer)[1][-1]] for answer in groups(key, "answer")}
+    for decoy in groups(key, "decoy"):
+        letter, caption = texts(decoy)[:2]
+        kind = "reversed" if "backward" in caption else "inverted"
+        yield kind, truths[caption.split()[0]], curves[letter]
+
+
+seed_count = int(sys.argv[1]) if len(sys.argv) > 1 else 200
+kinds = defaultdict(list)
+for seed in range(1000, 1000 + seed_count):
+    for kind, truth, decoy in look_alikes(seed):
+        kinds[kind].append((truth, decoy))
+
+giveaways = []
+for kind in ("inverted", "reversed"):
+    for name, clue, least, allowed in CLUES:
+        leads = [clue(decoy) - clue(truth) for truth, decoy in kinds[kind]]
+        percent = sum(50 if abs(lead) < least else 100 * (lead > 0) for lead in leads) / len(leads)
+        print(f"{percent:.0f}% right by {name}, of {len(leads)} {kind} decoys")
+        if abs(percent - 50) > allowed:
+            giveaways.append(f"{name} ({kind})")
+assert not giveaways, f"the answers are given away by {', '.join(giveaways)}"

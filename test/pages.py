@@ -1,0 +1,37 @@
+"""Runs the built program and reads its SVG, for the scripts beside this file."""
+import os
+import re
+import subprocess
+import xml.etree.ElementTree as ElementTree
+
+
+def make_pages(seed, trail_count, decoy_count):
+    """Returns a puzzle's sheet and its key."""
+    options = f"--seed {seed} --trails {trail_count} --decoys {decoy_count}"
+    print(options, flush=True)
+    command = [os.environ["PROGRAM"], *options.split(), "--out", "sheet.svg", "--key", "key.svg"]
+    subprocess.run(command, check=True)
+    return [ElementTree.parse(name).getroot() for name in ("sheet.svg", "key.svg")]
+
+
+def groups(node, role):
+    return node.findall(f".//{{*}}g[@class='{role}']")
+
+
+def lines(node):
+    return [
+        [tuple(map(float, pair.split(","))) for pair in line.get("points").split()]
+        for line in node.findall(".//{*}polyline")
+    ]
+
+
+def texts(node):
+    return [text.text for text in node.findall(".//{*}text")]
+
+
+def transform(node):
+    return [float(number) for number in re.findall(r"-?[\d.]+", node.get("transform"))]
+
+
+def pairs(items):
+    return zip(items, items[1:])
