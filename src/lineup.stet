@@ -1,7 +1,7 @@
 // The trails and the profiles that are offered for them. Nothing gets in that would leave a trail
 // with two answers.
 import random { Rng }
-import ./misreading { Misreading }
+import ./misreading { Misreading, is_landform, is_misread }
 import ./profile { Profile }
 import ./trail { Trail }
 
@@ -24,6 +24,10 @@ pub type Lineup { pub readonly trails: List<Trail> = [], pub readonly choices: L
       }
     }
   }
+  // A decoy is the mistake that the key names, made on the trail that the key names.
+  claim every choice in @choices {
+    choice.trail < @trails.size and is_made_from(@trails[choice.trail].profile, choice)
+  }
   // A decoy has as many tops and dips as the true profile that it was made from.
   claim every choice in @choices {
     choice.trail < @trails.size
@@ -35,6 +39,16 @@ pub fn Lineup.new() -> Lineup { Lineup {} }
 // The contours that cross the trail on the map are the ones that the profile crosses, in order.
 pub spec fn matches(trail: Trail, choice: Choice) -> Bool {
   trail.crossings.map(crossing => crossing.level) == choice.profile.levels
+}
+
+pub spec fn is_made_from(truth: Profile, choice: Choice) -> Bool {
+  mistake = choice.mistake else return choice.profile == truth
+  is_misread(truth.heights, mistake, choice.profile.heights)
+    and if mistake.inverted is some(fold) {
+      is_landform(truth.heights, fold)
+    } else {
+      mistake.is_reversed
+    }
 }
 
 // Whether a reader could tell this profile from all of those here by its crossings alone.
@@ -57,7 +71,11 @@ pub fn Lineup.add_trail(edit self, take trail: Trail) -> Bool {
 // if its shape could without the map.
 pub fn Lineup.add_decoy(edit self, trail: Size, mistake: Misreading) -> Bool {
   require trail < @trails.size
+  proved require if mistake.inverted is some(fold) {
+    is_landform(@trails[trail].profile.heights, fold)
+  }
 
+  claim identical(@trails, old @trails)
   claim @choices.size == old @choices.size + if result { 1 } else { 0 }
 
   profile = misreading.decoy(@trails[trail].profile, mistake) else return false

@@ -58,6 +58,11 @@ test "a fold stops short of the next landform" {
     == [("valley", 7000), ("ridge", 5000), ("valley", 7000)]
 }
 
+test "a fold doesn't take in a landform that stays below its rim" {
+  found = straight_folds(profile_of([130, 45, 65, 45, 130]))
+  expect found.map(fold => (fold.landform.name, fold.rim)) == [("ridge", 5000)]
+}
+
 test "a dip between two contours isn't a fold" {
   expect straight_folds(profile_of([75, 65, 75])).is_empty()
 }

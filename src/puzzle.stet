@@ -4,7 +4,7 @@ import ./contours { Contour }
 import ./ink
 import ./labels { Label }
 import ./lineup { Lineup }
-import ./misreading { Landform, Misreading }
+import ./misreading { Landform, Misreading, is_landform }
 import ./mountain
 import ./profile { Profile }
 import ./route { Route }
@@ -60,6 +60,10 @@ fn fits_chart(profile: Profile) -> Bool {
 
 // Returns the fair ways to invert the route's landforms, with the widest first.
 fn inversions(route: Route, profile: Profile) -> List<Misreading> {
+  claim every mistake in result {
+    mistake.inverted is some(fold) and is_landform(profile.heights, fold)
+  }
+
   misreading.folds(route, profile)
     .sorted_by(fold => fold.from - fold.to)
     .flat_map(misreading.ways_to_invert)
