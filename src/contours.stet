@@ -2,9 +2,10 @@
 //
 // The tracing uses whole hundredths of a pixel, which the SVG holds exactly, so no rounding can
 // push one printed line across another.
-part contours_proof
+part contours_spec, contours_proof, tracing_proof
 
 import vectors { vec2 }
+import ./joining { Piece, Point, has_no_forks, never_returns, runs_along, share_no_point }
 import ./terrain { Height, Level, Place, Terrain, cell_pixels, interval, level_below }
 
 const ticks_per_pixel = 100
@@ -14,11 +15,8 @@ const cell_ticks = cell_pixels * ticks_per_pixel
 // runs from one edge of the map to another, or ends where it began.
 pub data Contour { level: Level, points: List<Place> }
 
-data Point { x: Int, y: Int }
 data Corner { column: u32, row: u32, height: Height }
-
-// The part of a contour that's in one triangle.
-data Piece { from: Point, to: Point }
+data Triangle { a: Corner, b: Corner, c: Corner }
 
 // Returns how far up an edge a level lies, out of `cell_ticks`.
 fn ticks_up_edge(low: Height, high: Height, level: Level) -> Int {
@@ -54,22 +52,6 @@ fn cut_triangle(a: Corner, b: Corner, c: Corner, level: Level) -> Piece {
   Piece { from: climbing_cut(a, b, c, level), to: climbing_cut(c, b, a, level) }
 }
 
-// The corners go clockwise from the cell's northwest.
-spec fn is_half_cell(a: Corner, b: Corner, c: Corner) -> Bool {
-  (is_offset(a, b, 1, 0) and is_offset(a, c, 1, 1))
-    or (is_offset(a, b, 1, 1) and is_offset(a, c, 0, 1))
-}
-
-spec fn is_offset(from: Corner, to: Corner, east: Int, south: Int) -> Bool {
-  to.column == from.column + east and to.row == from.row + south
-}
-
-spec fn passes_between(a: Corner, b: Corner, c: Corner, level: Level) -> Bool {
-  min(a.height, min(b.height, c.height))
-    < level * interval
-    <= max(a.height, max(b.height, c.height))
-}
-
 // Returns the levels that pass between a triangle's corners, from the lowest to the highest.
 fn levels_between(a: Height, b: Height, c: Height) -> (Level, Level) {
   // No level is skipped, and none is made up.
@@ -80,56 +62,145 @@ fn levels_between(a: Height, b: Height, c: Height) -> (Level, Level) {
   (level_below(min(a, min(b, c))) + 1, level_below(max(a, max(b, c))))
 }
 
-fn Point.place(self) -> Place { vec2(F64(@x), F64(@y)) / F64(ticks_per_pixel) }
+fn in_pixels(ticks: Int) -> F64 {
+  claim if 0 <= ticks <= 1 << 42 { nearest_tick(result) == ticks }
 
-// Follows pieces from `start`, and removes them, until the line leaves the map or closes.
-fn follow(edit next: Map<Point, Point>, start: Point) -> List<Place> {
-  var points: List<Place> = [start.place()], at = start
-  while next.swap_remove(at) is some(to) {
-    points.push(to.place())
-    at = to
-  }
-
-  points
+  F64(ticks) / F64(ticks_per_pixel)
 }
 
-fn join_pieces(level: Level, pieces: [Piece]) -> List<Contour> {
-  var next = Map.of(pieces, piece => (piece.from, piece.to)), contours = List<Contour>()
-  ends = Set.of(pieces.map(piece => piece.to))
+fn place(point: Point) -> Place {
+  claim if is_in_range(point) { nearest_point(result) == point }
 
-  // Lines that come in from the map's edge go first, so that all that's left is loops.
-  for piece in pieces.filter(piece => not ends.has(piece.from)) + pieces.list() {
-    if next.has(piece.from) {
-      contours.push(Contour { level, points: follow(edit next, piece.from) })
+  vec2(in_pixels(point.x), in_pixels(point.y))
+}
+
+fn contour_through(line: [Point], level: Level) -> Contour {
+  claim result.level == level
+  claim if every point in line { is_in_range(point) } { printed(result) == line }
+
+  Contour { level, points: line.map(place) }
+}
+
+fn corner(ground: Terrain, column: Int, row: Int) -> Corner {
+  claim is_node(ground, result), result.column == column, result.row == row
+
+  Corner { column: u32(column), row: u32(row), height: ground.node(column, row) }
+}
+
+fn add_pieces(edit pieces: Map<Level, List<Piece>>, a: Corner, b: Corner, c: Corner) {
+  proved require is_half_cell(a, b, c)
+
+  claim every level: Int {
+    every piece: Piece {
+      holds(pieces, level, piece)
+        == (holds(old pieces, level, piece)
+          or (passes_between(a, b, c, level) and piece == cut_triangle(a, b, c, level)))
     }
+  }
+
+  (lowest, highest) = levels_between(a.height, b.height, c.height)
+  for level in lowest..highest + 1 {
+    invariant every other: Int {
+      every piece: Piece {
+        holds(pieces, other, piece)
+          == (holds(old pieces, other, piece)
+            or (lowest <= other < level and piece == cut_triangle(a, b, c, other)))
+      }
+    }
+
+    pieces.get_or_insert(level, []).push(cut_triangle(a, b, c, level))
+  }
+}
+
+// Returns the pieces of each level.
+fn cut_ground(ground: Terrain) -> Map<Level, List<Piece>> {
+  claim has_only_pieces(ground, result), has_pieces_before(ground, result, 0, ground.rows)
+
+  var pieces = Map<Level, List<Piece>>()
+  for row in 0..ground.rows {
+    invariant has_only_pieces(ground, pieces), has_pieces_before(ground, pieces, 0, row)
+
+    for column in 0..ground.columns {
+      invariant has_only_pieces(ground, pieces), has_pieces_before(ground, pieces, column, row)
+
+      northwest = corner(ground, column, row)
+      northeast = corner(ground, column + 1, row)
+      southeast = corner(ground, column + 1, row + 1)
+      southwest = corner(ground, column, row + 1)
+      spec before = pieces
+      add_pieces(edit pieces, northwest, northeast, southeast)
+      spec between = pieces
+      add_pieces(edit pieces, northwest, southeast, southwest)
+      proof triangle_is_added(ground, before, between, Triangle {
+        a: northwest,
+        b: northeast,
+        c: southeast,
+      })
+
+      proof triangle_is_added(ground, between, pieces, Triangle {
+        a: northwest,
+        b: southeast,
+        c: southwest,
+      })
+    }
+  }
+
+  pieces
+}
+
+// Returns every contour, from the lowest to the highest.
+pub fn trace(ground: Terrain) -> List<Contour> {
+  // Each contour keeps to its level, and no two share a point.
+  claim are_traced(ground, result)
+
+  // No level is left out of a triangle that it passes through.
+  claim every triangle: Triangle {
+    every level: Int {
+      if is_cut(ground, triangle, level) {
+        is_drawn(result, level, cut_triangle(triangle.a, triangle.b, triangle.c, level))
+      }
+    }
+  }
+
+  pieces = cut_ground(ground)
+  levels = pieces.keys().sorted()
+  var contours = List<Contour>()
+  for done, level in levels {
+    invariant are_traced(ground, contours)
+    invariant every contour in contours { levels[..done].has(contour.level) }
+    invariant every earlier in levels[..done] {
+      every piece in pieces[earlier] { is_drawn(contours, earlier, piece) }
+    }
+
+    added = join_level(proof_only(ground), level, pieces[level])
+    proof level_is_added(ground, contours, added, level)
+    contours.append(added)
   }
 
   contours
 }
 
-fn corner(ground: Terrain, column: Int, row: Int) -> Corner {
-  Corner { column: u32(column), row: u32(row), height: ground.node(column, row) }
-}
+fn join_level(ground: ProofOnly<Terrain>, level: Level, pieces: [Piece]) -> List<Contour> {
+  proved require every piece in pieces { is_piece(ground, level, piece) }
 
-// Returns every contour, from the lowest to the highest.
-pub fn trace(ground: Terrain) -> List<Contour> {
-  var pieces = Map<Level, List<Piece>>()
-  for row in 0..ground.rows {
-    for column in 0..ground.columns {
-      northwest = corner(ground, column, row)
-      northeast = corner(ground, column + 1, row)
-      southeast = corner(ground, column + 1, row + 1)
-      southwest = corner(ground, column, row + 1)
-      for (a, b, c) in [(northwest, northeast, southeast), (northwest, southeast, southwest)] {
-        (lowest, highest) = levels_between(a.height, b.height, c.height)
-        for level in lowest..=highest {
-          pieces.get_or_insert(level, []).push(cut_triangle(a, b, c, level))
-        }
-      }
-    }
+  claim are_traced(ground, result), every contour in result { contour.level == level }
+  claim every piece in pieces { is_drawn(result, level, piece) }
+
+  proof pieces_have_no_forks(ground, level, pieces)
+  lines = joining.join(pieces)
+  prove every line in lines { follows_level(ground, level, line) }
+  prove every line in lines {
+    every point in line { is_in_range(point) }
+  } by {
+    line_is_in_range(ground, level, line)
   }
 
-  pieces.keys().sorted().flat_map(level => join_pieces(level, pieces[level]))
+  contours = lines.map(line => contour_through(line, level))
+  prove every i in 0..lines.size {
+    printed(contours[i]) == lines[i] and contours[i].level == level
+  }
+
+  contours
 }
 
 pub fn Contour.is_loop(self) -> Bool { @points.first() == @points.last() }

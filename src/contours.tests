@@ -1,4 +1,5 @@
 import ./geometry { segments }
+import ./svg
 import ./terrain { max_height }
 
 // A cone of square rings around the middle of a 4 by 4 map.
@@ -77,4 +78,11 @@ test "contours stay apart on the steepest cliff" {
 
 test "a tiny loop is a speck" {
   expect trace(pyramid(5000, -2000)).map(ring => ring.is_speck()) == [false, true]
+}
+
+test "the SVG holds every hundredth of a pixel on the page exactly" {
+  for ticks in 0..=80_000 {
+    expect svg.number(in_pixels(ticks))
+      == "{ticks / 100}.{(ticks % 100).zero_pad(2)}".without_trailing_zeros()
+  }
 }

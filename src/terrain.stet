@@ -33,6 +33,10 @@ pub type Terrain {
   heights: List<Height>,
 }
 
+pub spec fn Terrain.height_of_node(self, column: Int, row: Int) -> Int {
+  @heights.get(row * (@columns + 1) + column) else 0
+}
+
 pub fn Terrain.new(columns: Int, rows: Int, height_of: fn(Int, Int) -> Height) -> Terrain {
   require columns > 0, rows > 0
 
@@ -54,6 +58,8 @@ pub fn Terrain.has(self, place: Place, margin: F64 = 0.0) -> Bool {
 
 pub fn Terrain.node(self, column: Int, row: Int) -> Height {
   require 0 <= column <= @columns, 0 <= row <= @rows
+
+  claim result == @height_of_node(column, row)
 
   @heights[row * (@columns + 1) + column]
 }
