@@ -2,7 +2,7 @@
 //
 // The tracing uses whole hundredths of a pixel, which the SVG holds exactly, so no rounding can
 // push one printed line across another.
-part contours_spec, contours_proof, tracing_proof
+part contours_spec, contours_proof, tracing_proof, meeting_proof
 
 import vectors { vec2 }
 import ./joining { Piece, Point, has_no_forks, never_returns, runs_along, share_no_point }
@@ -150,17 +150,8 @@ fn cut_ground(ground: Terrain) -> Map<Level, List<Piece>> {
 
 // Returns every contour, from the lowest to the highest.
 pub fn trace(ground: Terrain) -> List<Contour> {
-  // Each contour keeps to its level, and no two share a point.
-  claim are_traced(ground, result)
-
-  // No level is left out of a triangle that it passes through.
-  claim every triangle: Triangle {
-    every level: Int {
-      if is_cut(ground, triangle, level) {
-        is_drawn(result, level, cut_triangle(triangle.a, triangle.b, triangle.c, level))
-      }
-    }
-  }
+  claim never_cross_or_touch(result)
+  claim are_traced(ground, result), skip_no_level(ground, result)
 
   pieces = cut_ground(ground)
   levels = pieces.keys().sorted()
@@ -177,6 +168,7 @@ pub fn trace(ground: Terrain) -> List<Contour> {
     contours.append(added)
   }
 
+  proof contours_never_meet(ground, contours)
   contours
 }
 

@@ -1,6 +1,6 @@
 // Searches for a mountain and trails that make a fair puzzle.
 import random { Rng }
-import ./contours { Contour }
+import ./contours { Contour, are_traced, never_cross_or_touch, skip_no_level }
 import ./ink
 import ./labels { Label }
 import ./lineup { Lineup }
@@ -31,6 +31,8 @@ pub type Puzzle {
 }
   claim @lineup.trails.size == @order.trails
   claim @lineup.choices.size == @order.trails + @order.decoys
+  claim never_cross_or_touch(@contours)
+  claim are_traced(@ground, @contours), skip_no_level(@ground, @contours)
   // The contours don't touch at the width that they're drawn.
   claim ink.stays_apart(@contours)
   // Every contour that a trail crosses has its height written on it.
