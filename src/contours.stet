@@ -25,6 +25,9 @@ fn ticks_up_edge(low: Height, high: Height, level: Level) -> Int {
   // A contour never runs through a node, where it could meet another of its own level.
   claim 0 < result < cell_ticks
 
+  // It's within two ticks of where the ground has that height.
+  claim (result * (high - low) - cell_ticks * (level * interval - low)).abs() <= 2 * (high - low)
+
   1 + (cell_ticks - 2) * (level * interval - low) / (high - low)
 }
 

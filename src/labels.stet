@@ -50,6 +50,10 @@ fn is_alone(span: Segment, own: Size, contours: [Contour]) -> Bool {
 
 // Labels each contour that has room, and repeats the label along a long one.
 pub fn place(ground: Terrain, contours: [Contour], obstacles: [Segment]) -> List<Label> {
+  claim every label in result {
+    label.contour < contours.size and label.level == contours[label.contour].level
+  }
+
   var labels = List<Label>()
 
   // The short contours have the fewest spots, so they choose first.

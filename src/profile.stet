@@ -15,6 +15,7 @@ pub type Profile {
   claim @levels == levels_crossed(@heights)
   claim every i in 1..@levels.size { (@levels[i] - @levels[i - 1]).abs() <= 1 }
   claim @steps.size == @levels.size
+  claim every i in 1..@steps.size { @steps[i - 1] < @steps[i] }
   claim every i in 0..@steps.size { is_crossed_at(@heights, @steps[i], @levels[i]) }
   claim every i in 0..@heights.size {
     if not is_on_slope(@heights, i) { 400 <= @heights[i] % 2000 <= 1600 }

@@ -35,10 +35,16 @@ pub type Puzzle {
   claim are_traced(@ground, @contours), skip_no_level(@ground, @contours)
   // The contours don't touch at the width that they're drawn.
   claim ink.stays_apart(@contours)
+  // No label gives a wrong height.
+  claim every label in @labels {
+    label.contour < @contours.size and label.level == @contours[label.contour].level
+  }
   // Every contour that a trail crosses has its height written on it.
   claim every trail in @lineup.trails {
     every crossing in trail.crossings {
-      any label in @labels { label.contour == crossing.contour }
+      any label in @labels {
+        label.contour == crossing.contour and label.level == crossing.level
+      }
     }
   }
 
@@ -163,7 +169,11 @@ fn deal_decoys(edit rng: Rng, edit lineup: Lineup, count: DecoyCount) {
 }
 
 fn shows_heights(labels: [Label], trail: Trail) -> Bool {
-  trail.crossings.all(crossing => labels.any(label => label.contour == crossing.contour))
+  trail.crossings.all(
+    crossing => labels.any(
+      label => label.contour == crossing.contour and label.level == crossing.level
+    )
+  )
 }
 
 fn try_mountain(edit rng: Rng, order: Order) -> Puzzle? {

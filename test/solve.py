@@ -112,6 +112,13 @@ def read_profiles(sheet):
     return profiles
 
 
+def fraction_along(route, place):
+    legs = list(pairs(route))
+    leg = min(range(len(legs)), key=lambda i: distance(*legs[i], place))
+    lengths = [math.dist(a, b) for a, b in legs]
+    return (sum(lengths[:leg]) + math.dist(route[leg], place)) / sum(lengths)
+
+
 def check_answer(answer, route, on_map):
     """Checks that a panel of the key links each of these crossings to its profile."""
     [piece], [strip], [chart] = (groups(answer, role) for role in ("piece", "strip", "profile"))
@@ -120,11 +127,14 @@ def check_answer(answer, route, on_map):
     turn = complex(math.cos(math.radians(degrees)), math.sin(math.radians(degrees))) * scale
     on_chart, links = read_chart(chart), groups(answer, "link")
     assert heights_of(on_chart) == heights_of(on_map) == [int(texts(link)[0]) for link in links]
+    [curve] = lines(groups(chart, "curve")[0])
     for link, (_, map_place), (_, chart_place) in zip(links, on_map, on_chart):
         [path] = lines(link)
         start = (complex(*map_place) + complex(x, y)) * turn + complex(left, top)
         assert abs(complex(*path[0]) - start - complex(*transform(piece))) < 0.2
         assert abs(complex(*path[-1]) - complex(*chart_place) - complex(*transform(chart))) < 0.5
+        walked = fraction_along(route, map_place)
+        assert abs(chart_place[0] / curve[-1][0] - walked) < 0.002, "a crossing is out of place"
 
 
 def check_puzzle(seed, trail_count, decoy_count):
@@ -158,6 +168,11 @@ def check_puzzle(seed, trail_count, decoy_count):
         changes = {(seen > real) - (seen < real) for seen, real in zip(forward, truth, strict=True)}
         expected = {1} if "as a ridge" in caption else {-1} if "as a valley" in caption else set()
         assert changes - {0} == expected, f"{letter} isn't {caption}"
+        changed = [i for i, (seen, real) in enumerate(zip(forward, truth)) if seen != real]
+        if changed:
+            fold = truth[changed[0] : changed[-1] + 1]
+            assert fold == fold[::-1] and len(set(fold)) == len(fold) / 2, "that's not one landform"
+            assert len({forward[i] + truth[i] for i in changed}) == 1, "that's not its mirror image"
     assert not profiles, "the key doesn't explain every decoy"
 
 
