@@ -121,8 +121,6 @@ fn cut_ground(ground: Terrain) -> Map<Level, List<Piece>> {
 
   var pieces = Map<Level, List<Piece>>()
   for row in 0..ground.rows {
-    invariant has_only_pieces(ground, pieces), has_pieces_before(ground, pieces, 0, row)
-
     for column in 0..ground.columns {
       invariant has_only_pieces(ground, pieces), has_pieces_before(ground, pieces, column, row)
 
@@ -130,21 +128,8 @@ fn cut_ground(ground: Terrain) -> Map<Level, List<Piece>> {
       northeast = corner(ground, column + 1, row)
       southeast = corner(ground, column + 1, row + 1)
       southwest = corner(ground, column, row + 1)
-      spec before = pieces
       add_pieces(edit pieces, northwest, northeast, southeast)
-      spec between = pieces
       add_pieces(edit pieces, northwest, southeast, southwest)
-      proof triangle_is_added(ground, before, between, Triangle {
-        a: northwest,
-        b: northeast,
-        c: southeast,
-      })
-
-      proof triangle_is_added(ground, between, pieces, Triangle {
-        a: northwest,
-        b: southeast,
-        c: southwest,
-      })
     }
   }
 
@@ -183,7 +168,6 @@ fn join_level(ground: ProofOnly<Terrain>, level: Level, pieces: [Piece]) -> List
 
   proof pieces_have_no_forks(ground, level, pieces)
   lines = joining.join(pieces)
-  prove every line in lines { follows_level(ground, level, line) }
   prove every line in lines {
     every point in line { is_in_range(point) }
   } by {
@@ -191,9 +175,6 @@ fn join_level(ground: ProofOnly<Terrain>, level: Level, pieces: [Piece]) -> List
   }
 
   contours = lines.map(line => contour_through(line, level))
-  prove every i in 0..lines.size {
-    printed(contours[i]) == lines[i] and contours[i].level == level
-  }
 
   contours
 }

@@ -65,7 +65,7 @@ proof fn rim_between_ends_is_left(a: Corner, b: Corner, piece: Piece, point: Poi
   if from < middle < to {  // One case for each point that can be first.
     rim_turns_clockwise(p, q, r)
   } else if middle < to < from {
-    rim_turns_clockwise(q, r, p)
+    rim_turns_clockwise(q, r, p)  // The middle point is first.
   } else {
     rim_turns_clockwise(r, p, q)
   }

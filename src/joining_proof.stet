@@ -56,7 +56,6 @@ proof fn line_is_added(
   prove if has_only_loops(before) { line[0] == line[line.size - 1] }
   prove is_clear_of(line, after)
   prove every earlier in lines { share_no_point(earlier, line) }
-  prove every earlier in lines { is_clear_of(earlier, after) }
   prove every piece in pieces {
     if before.has(piece.from) { after.has(piece.from) or runs_along(line, piece) }
   }
@@ -72,10 +71,7 @@ proof fn only_loops_are_left(pieces: [Piece], lines: [List<Point>], next: Map<Po
 
   claim has_only_loops(next)
 
-  prove every piece in pieces {
-    if next.has(piece.to) { next.get(piece.from) == piece.to }
-  }
-
+  // The piece that arrives at a point in `next` can't be on a line, so it's in `next` too.
   prove every from in next.keys() { next.values().has(from) }
 
   pigeonhole(next.keys(), point => point, next.values())

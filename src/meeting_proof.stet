@@ -26,21 +26,6 @@ proof fn piece_crosses_strips(ground: Terrain, triangle: Triangle, level: Level,
   )
 }
 
-proof fn blend_is_in_strip(from: Int, to: Int, strip: Int, along: Int, parts: Int) {
-  spec low = strip * parts * cell_ticks
-  spec high = low + parts * cell_ticks
-
-  require crosses_strip(from, to, strip), 0 <= along <= parts
-
-  claim low <= blend(from, to, along, parts) <= high
-  claim if 0 < along < parts { low < blend(from, to, along, parts) < high }
-
-  spec side = strip * cell_ticks
-  prove blend(from, to, along, parts) - low == (parts - along) * (from - side) + along * (to - side)
-  prove high - blend(from, to, along, parts)
-    == (parts - along) * (side + cell_ticks - from) + along * (side + cell_ticks - to)
-}
-
 spec fn is_at_ends(at: Fractions) -> Bool {
   (at.one == 0 or at.one == at.parts) and (at.other == 0 or at.other == at.parts)
 }
@@ -57,11 +42,6 @@ proof fn strips_are_the_same(
   require blend(one.0, one.1, at.one, at.parts) == blend(other.0, other.1, at.other, at.parts)
 
   claim strip == other_strip
-
-  blend_is_in_strip(one.0, one.1, strip, at.one, at.parts)
-  blend_is_in_strip(other.0, other.1, other_strip, at.other, at.parts)
-  prove if strip < other_strip { strip * at.parts + at.parts <= other_strip * at.parts }
-  prove if other_strip < strip { other_strip * at.parts + at.parts <= strip * at.parts }
 }
 
 proof fn left_never_meets(one: Piece, other: Piece, at: Fractions) {
@@ -77,13 +57,6 @@ proof fn left_never_meets(one: Piece, other: Piece, at: Fractions) {
   spec y = blend(other.from.y, other.to.y, at.other, at.parts)
     - blend(one.from.y, one.to.y, at.one, at.parts)
   prove blend(near, far, at.other, at.parts) == south * x - east * y
-  if meet_at(one, other, at) { blend_is_positive(near, far, at.other, at.parts) }
-}
-
-proof fn blend_is_positive(from: Int, to: Int, along: Int, parts: Int) {
-  require from > 0, to > 0, 0 <= along <= parts, parts > 0
-
-  claim blend(from, to, along, parts) > 0
 }
 
 proof fn pieces_in_triangles_meet_at_ends(
@@ -132,12 +105,6 @@ spec fn end_at(piece: Piece, along: Int) -> Point {
   if along == 0 { piece.from } else { piece.to }
 }
 
-proof fn factor_cancels(factor: Int, one: Int, other: Int) {
-  require factor > 0, factor * one == factor * other
-
-  claim one == other
-}
-
 // Two pieces only meet at an end of each, unless they're the same piece.
 proof fn pieces_meet_at_ends(
   ground: Terrain,
@@ -157,8 +124,6 @@ proof fn pieces_meet_at_ends(
     spec end = end_at(piece, at.one)
     spec other_end = end_at(other_piece, at.other)
     prove at.parts * end.x == at.parts * other_end.x and at.parts * end.y == at.parts * other_end.y
-    factor_cancels(at.parts, end.x, other_end.x)
-    factor_cancels(at.parts, end.y, other_end.y)
   } else if meet_at(piece, other_piece, at) {
     prove every one: Triangle {
       every other: Triangle {

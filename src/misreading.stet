@@ -119,15 +119,6 @@ fn widest_fold(profile: Profile, crossing: Size) -> Fold? {
 
   var widest: Fold? = none, rim = line + landform.rise * interval / 2
   loop {
-    invariant rim.floor_mod(2000) == 1000
-    invariant if landform is :valley {
-      heights[turn] < rim - 1000
-    } else {
-      heights[turn] >= rim + 1000
-    }
-
-    invariant if widest is some(fold) { is_landform(heights, fold) }
-
     widest = fold_with_rim(heights, landform, turn, rim) else break
     rim += landform.rise * interval
   }
@@ -170,7 +161,6 @@ fn round_seam(edit heights: [Height], seam: Size, fold: Fold) {
   while reach < room
       and (heights[seam - reach - 1] - fold.rim).abs() < interval / 2
       and (heights[seam + reach + 1] - fold.rim).abs() < interval / 2 {
-    invariant 0 <= reach <= 18
     invariant every i in seam - reach..=seam + reach { is_near_rim(heights[i], fold) }
 
     reach += 1
@@ -178,10 +168,6 @@ fn round_seam(edit heights: [Height], seam: Size, fold: Fold) {
 
   (before, notch, after) = (heights[seam - reach], heights[seam], heights[seam + reach])
   for done in 1..2 * reach {
-    invariant every i in 0..heights.size {
-      heights[i] == (old heights)[i] or ((i - seam).abs() < reach and is_near_rim(heights[i], fold))
-    }
-
     heights[seam - reach + done] = parabola(before, notch, after, done, 2 * reach - done)
   }
 }

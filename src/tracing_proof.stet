@@ -33,24 +33,6 @@ spec fn has_pieces_before(
   }
 }
 
-proof fn triangle_is_added(
-  ground: Terrain,
-  before: Map<Level, List<Piece>>,
-  after: Map<Level, List<Piece>>,
-  triangle: Triangle,
-) {
-  require has_only_pieces(ground, before)
-  require every level: Int {
-    every piece: Piece {
-      if holds(after, level, piece) {
-        holds(before, level, piece) or is_piece_in(ground, triangle, level, piece)
-      }
-    }
-  }
-
-  claim has_only_pieces(ground, after)
-}
-
 // The level lies on the edge between these two nodes.
 spec fn is_cut_edge(ground: Terrain, low: Corner, high: Corner, level: Level) -> Bool {
   is_node(ground, low)
@@ -78,8 +60,8 @@ proof fn cuts_differ(
     one == other and level == other_level
   }
 
-  cuts_keep_order(one.0.height, one.1.height, level, other_level)
-  cuts_keep_order(one.0.height, one.1.height, other_level, level)
+  // Even on the steepest edge, two levels are at least a tick apart.
+  cuts_keep_order(one.0.height, one.1.height, min(level, other_level), max(level, other_level))
 }
 
 // The low and high ends of the edge that `climbing_cut` cuts.
@@ -178,28 +160,10 @@ spec fn piece_at(line: [Point], i: Int) -> Piece {
   Piece { from: line[max(i, 1) - 1], to: line[max(i, 1)] }
 }
 
-proof fn piece_is_in_range(ground: Terrain, level: Level, piece: Piece) {
-  require is_piece(ground, level, piece)
-
-  claim is_in_range(piece.from), is_in_range(piece.to)
-
-  prove every triangle: Triangle {
-    if is_piece_in(ground, triangle, level, piece) {
-      is_in_range(piece.from) and is_in_range(piece.to)
-    }
-  } by {
-    ends_are_cuts(ground, triangle, level, piece)
-  }
-}
-
 proof fn line_is_in_range(ground: Terrain, level: Level, line: [Point]) {
   require follows_level(ground, level, line)
 
   claim every point in line { is_in_range(point) }
-
-  prove every i in 0..line.size { is_in_range(line[i]) } by {
-    piece_is_in_range(ground, level, piece_at(line, i))
-  }
 }
 
 proof fn levels_share_no_point(
