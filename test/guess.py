@@ -7,6 +7,7 @@ wrong is as useful as one that's mostly right. Give this a number to try that ma
 """
 import sys
 from collections import defaultdict
+from multiprocessing import Pool
 
 from pages import groups, lines, make_pages, pairs, texts
 
@@ -53,29 +54,37 @@ CLUES = [
 ]
 
 
-def look_alikes(seed):
-    """Yields each decoy's kind, the true curve and the false one, for a sheet with the defaults."""
+def read_leads(seed):
+    """Returns each decoy's kind, and how much higher each clue is for it than for the true curve."""
     sheet, key = make_pages(seed, 4, 5)
     curves = {texts(chart)[0]: read_meters(chart) for chart in groups(sheet, "profile")}
     truths = {texts(answer)[0]: curves[texts(answer)[1][-1]] for answer in groups(key, "answer")}
-    for decoy in groups(key, "decoy"):
-        letter, caption = texts(decoy)[:2]
+    found = []
+    for note in groups(key, "decoy"):
+        letter, caption = texts(note)[:2]
         kind = "reversed" if "backward" in caption else "inverted"
-        yield kind, truths[caption.split()[0]], curves[letter]
+        truth, decoy = truths[caption.split()[0]], curves[letter]
+        found.append((kind, {name: clue(decoy) - clue(truth) for name, clue, _, _ in CLUES}))
+    return found
 
 
-seed_count = int(sys.argv[1]) if len(sys.argv) > 1 else 200
-kinds = defaultdict(list)
-for seed in range(1000, 1000 + seed_count):
-    for kind, truth, decoy in look_alikes(seed):
-        kinds[kind].append((truth, decoy))
+def main(seed_count):
+    kinds = defaultdict(list)
+    with Pool(4) as pool:
+        for sheet in pool.map(read_leads, range(1000, 1000 + seed_count)):
+            for kind, leads in sheet:
+                kinds[kind].append(leads)
 
-giveaways = []
-for kind in ("inverted", "reversed"):
-    for name, clue, least, allowed in CLUES:
-        leads = [clue(decoy) - clue(truth) for truth, decoy in kinds[kind]]
-        percent = sum(50 if abs(lead) < least else 100 * (lead > 0) for lead in leads) / len(leads)
-        print(f"{percent:.0f}% right by {name}, of {len(leads)} {kind} decoys")
-        if abs(percent - 50) > allowed:
-            giveaways.append(f"{name} ({kind})")
-assert not giveaways, f"the answers are given away by {', '.join(giveaways)}"
+    giveaways = []
+    for kind in ("inverted", "reversed"):
+        for name, _, least, allowed in CLUES:
+            leads = [decoy[name] for decoy in kinds[kind]]
+            percent = sum(50 if abs(lead) < least else 100 * (lead > 0) for lead in leads) / len(leads)
+            print(f"{percent:.0f}% right by {name}, of {len(leads)} {kind} decoys")
+            if abs(percent - 50) > allowed:
+                giveaways.append(f"{name} ({kind})")
+    assert not giveaways, f"the answers are given away by {', '.join(giveaways)}"
+
+
+if __name__ == "__main__":
+    main(int(sys.argv[1]) if len(sys.argv) > 1 else 300)

@@ -9,9 +9,9 @@ def make_pages(seed, trail_count, decoy_count):
     """Returns a puzzle's sheet and its key."""
     options = f"--seed {seed} --trails {trail_count} --decoys {decoy_count}"
     print(options, flush=True)
-    command = [os.environ["PROGRAM"], *options.split(), "--out", "sheet.svg", "--key", "key.svg"]
-    subprocess.run(command, check=True)
-    return [ElementTree.parse(name).getroot() for name in ("sheet.svg", "key.svg")]
+    sheet, key = f"sheet-{os.getpid()}.svg", f"key-{os.getpid()}.svg"
+    subprocess.run([os.environ["PROGRAM"], *options.split(), "--out", sheet, "--key", key], check=True)
+    return [ElementTree.parse(name).getroot() for name in (sheet, key)]
 
 
 def groups(node, role):
