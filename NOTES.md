@@ -3,7 +3,9 @@
 ## Open questions
 - **How little may a curve's shape tell?** Rule 6 is taken to be about what a pupil can see at a
   glance. A program that measures the curves can still tell an inverted landform from its true
-  profile: it climbs slightly less in all, and any sharp seam lies halfway between two contours.
+  profile. It always climbs a little less in all, it bends a little more in all three times out of
+  four, and any sharp seam lies halfway between two contours. Hiding those would take a new way of
+  making decoys.
 - **Should a lone decoy always be a valley read as a ridge?** It is, since the spec names that
   mistake. But then a pupil who knows this can pick the lower of the two curves.
 - **Does "mistake a valley for a ridge" cover the opposite mistake too?** It's one confusion, so
