@@ -1,4 +1,3 @@
-import arrays
 import vectors { vec2 }
 
 const light = 1
@@ -45,8 +44,8 @@ test "the sweep finds what comparing every pair finds" (
   are_heavy: [Bool; 3],
 ) {
   lines = List.filled_by(3, i => {
-    [a, b, c, d] = arrays.map(ends[i], tenths => F64(tenths) / 10.0)
-    line(if are_heavy[i] { heavy } else { light }, [(a, b), (c, d)])
+    at = ends[i].map(tenths => F64(tenths) / 10.0)
+    line(if are_heavy[i] { heavy } else { light }, [(at[0], at[1]), (at[2], at[3])])
   })
 
   all = strokes(lines)
