@@ -1,3 +1,5 @@
+import ./walks { route_through }
+
 test "a puzzle of every size has its trails, and decoys of both kinds for each" {
   trails = each(2..=5)
   lineup = make(Order { seed: 1, trails, decoys: 2 * trails }).lineup
@@ -52,4 +54,22 @@ test "a mountain whose summit loops touch on the page is passed over" {
   touching = contours.trace(mountain.generate(edit rng))
   expect not ink.stays_apart(touching)
   expect make(Order { seed: 1024, trails: 4, decoys: 5 }).contours != touching
+}
+
+test "a rise that's only made by a bend, at the head of a gully, isn't called a ridge" {
+  var rng = random.new(27)
+  ground = mountain.generate(edit rng)
+  course = route_through([
+    (167, 400),
+    (153, 353),
+    (219, 341),
+    (212, 293),
+    (271, 286),
+    (269, 228),
+    (321, 212),
+    (329, 150),
+  ])
+  heights = List.filled_by(course.length() + 1, at => ground.height_at(course.place_at(at)))
+  profile = Profile.of(heights) else panic("it's readable")
+  expect not inversions(course, profile).any(mistake => mistake.inverts(:ridge))
 }
