@@ -31,7 +31,8 @@
   that are more than 4 pixels apart along it. Nearer parts are a bend, whose ink may overlap.
 - Every trail is 2 km long, and a sheet's profiles share one scale, so size is no clue.
 - Trails don't meet. Each crosses at least seven contours, and at least one valley or ridge.
-- A dip or a rise at a trail's bend isn't counted as a valley or a ridge.
+- A dip or a rise only counts as a valley or a ridge if it's away from the trail's bends, and a
+  straight shortcut between the crossings on either side would dip or rise too, by at least 2 m.
 - Each trail gets one decoy before any gets a second. If there are any, one mistakes a valley for a
   ridge. After that, ridges and valleys take turns as far as the trails allow.
 - A decoy has as many tops and dips as its true profile, and as many of them are pointed.

@@ -1,7 +1,7 @@
 // The mistakes that beginners make, and the profiles that they lead to.
 import ./profile { Profile }
 import ./route { Route }
-import ./terrain { Height, interval, level_below }
+import ./terrain { Height, Terrain, interval, level_below }
 
 // `rise` is 1 if the ground rises on both sides of it, and -1 if it falls.
 pub table Landform | rise: Int | opposite: Str {
@@ -56,6 +56,9 @@ pub spec fn is_near_rim(height: Int, fold: Fold) -> Bool { (height - fold.rim).a
 // if it's this many pixels from them.
 const bend_distance = 10
 
+// How far a valley has to sink below a contour, or a ridge rise above one, on a straight line: 2 m.
+const min_relief = 200
+
 // The most steps on each side of a seam that are rounded off.
 const seam_reach = 18
 
@@ -75,8 +78,8 @@ fn invert(heights: [Height], fold: Fold) -> List<Height>? {
   drawn
 }
 
-// Returns the valleys and ridges that the map shows along a route: those where it crosses one
-// contour twice running.
+// Returns the dips and rises along a route that may be valleys and ridges: those where it crosses
+// one contour twice running.
 pub fn folds(route: Route, profile: Profile) -> List<Fold> {
   claim every fold in result { is_landform(profile.heights, fold) }
 
@@ -90,6 +93,20 @@ pub fn folds(route: Route, profile: Profile) -> List<Fold> {
   }
 
   found
+}
+
+// Whether the ground has this landform, so that it isn't just made by the route's bends. A shortcut
+// between the crossings on either side of the turn has to stay beyond their contour too.
+pub fn Fold.is_on_ground(self, ground: Terrain, route: Route, profile: Profile) -> Bool {
+  next = profile.steps.partition_point(step => step <= @turn)
+  line = profile.levels[next] * interval
+  (first, last) = (profile.steps[next - 1], profile.steps[next] - 1)
+  (from, to) = (route.place_at(first), route.place_at(last))
+  depths = List.filled_by(last - first, step => {
+    @landform.rise * (line - ground.height_at(from.mix(to, F64(step) / F64(last - first))))
+  })
+
+  depths.all(depth => depth >= 0) and depths.any(depth => depth >= min_relief)
 }
 
 // Whether these heights cross contours only upward, if `way` is 1, or only downward, if it's -1.

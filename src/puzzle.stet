@@ -67,12 +67,13 @@ fn fits_chart(profile: Profile) -> Bool {
 }
 
 // Returns the fair ways to invert the route's landforms, with the widest first.
-fn inversions(route: Route, profile: Profile) -> List<Misreading> {
+fn inversions(ground: Terrain, route: Route, profile: Profile) -> List<Misreading> {
   claim every mistake in result {
     mistake.inverted is some(fold) and is_landform(profile.heights, fold)
   }
 
   misreading.folds(route, profile)
+    .filter(fold => fold.is_on_ground(ground, route, profile))
     .sorted_by(fold => fold.from - fold.to)
     .flat_map(misreading.ways_to_invert)
     .filter(mistake => {
@@ -82,8 +83,8 @@ fn inversions(route: Route, profile: Profile) -> List<Misreading> {
     })
 }
 
-fn can_invert(trail: Trail, landform: Landform) -> Bool {
-  inversions(trail.route, trail.profile).any(mistake => mistake.inverts(landform))
+fn can_invert(ground: Terrain, trail: Trail, landform: Landform) -> Bool {
+  inversions(ground, trail.route, trail.profile).any(mistake => mistake.inverts(landform))
 }
 
 // Tries one zigzag. The cheap tests come first, since few zigzags pass.
@@ -92,7 +93,7 @@ fn try_trail(edit rng: Rng, ground: Terrain, contours: [Contour]) -> Trail? {
   if not course.fits_on(ground) { return none }
   profile = try trail.measure(course, ground)
   if profile.levels.size < min_crossings or not fits_chart(profile) { return none }
-  if inversions(course, profile).is_empty() { return none }
+  if inversions(ground, course, profile).is_empty() { return none }
   Trail.of(course, profile, contours)
 }
 
@@ -116,7 +117,7 @@ fn lay_trails(edit rng: Rng, ground: Terrain, contours: [Contour], count: Int) -
   var pool = List<Trail>()
   for _ in 0..routes_to_try {
     pool.push(try_trail(edit rng, ground, contours) else continue)
-    if not can_invert(pool[pool.size - 1], :valley) { continue }
+    if not can_invert(ground, pool[pool.size - 1], :valley) { continue }
     var trails = fit_together(pool, count) else continue
     rng.shuffle(edit trails)
     return trails
@@ -133,8 +134,13 @@ fn next_landform(lineup: Lineup) -> Landform {
 }
 
 // Adds one of the trail's inversions, of this landform if it can, and returns it.
-fn add_inversion(edit lineup: Lineup, trail: Size, wanted: Landform) -> Misreading? {
-  mistakes = inversions(lineup.trails[trail].route, lineup.trails[trail].profile)
+fn add_inversion(
+  edit lineup: Lineup,
+  ground: Terrain,
+  trail: Size,
+  wanted: Landform,
+) -> Misreading? {
+  mistakes = inversions(ground, lineup.trails[trail].route, lineup.trails[trail].profile)
   for mistake in mistakes.sorted_by(mistake => not mistake.inverts(wanted)) {
     if lineup.add_decoy(trail, mistake) { return mistake }
   }
@@ -143,7 +149,7 @@ fn add_inversion(edit lineup: Lineup, trail: Size, wanted: Landform) -> Misreadi
 }
 
 // Gives each trail one decoy before any gets a second, and uses both kinds about equally.
-fn deal_decoys(edit rng: Rng, edit lineup: Lineup, count: DecoyCount) {
+fn deal_decoys(edit rng: Rng, edit lineup: Lineup, ground: Terrain, count: DecoyCount) {
   var trails = List.filled_by(lineup.trails.size, i => i)
   rng.shuffle(edit trails)
   for turn in 0..min(count, trails.size) {
@@ -154,11 +160,12 @@ fn deal_decoys(edit rng: Rng, edit lineup: Lineup, count: DecoyCount) {
     }
 
     wanted = next_landform(lineup)
-    if trails[turn..].find_where(trail => can_invert(lineup.trails[trail], wanted)) is some(later) {
+    if trails[turn..].find_where(trail => can_invert(ground, lineup.trails[trail], wanted))
+        is some(later) {
       trails.swap(turn, turn + later)
     }
 
-    inversion = add_inversion(edit lineup, trails[turn], wanted) else continue
+    inversion = add_inversion(edit lineup, ground, trails[turn], wanted) else continue
     if gets_two {
       // If the reversed decoy always came from the true profile, that would be the only one with
       // two look-alikes, and nobody would need the map.
@@ -189,7 +196,7 @@ fn try_mountain(edit rng: Rng, order: Order) -> Puzzle? {
   var lineup = Lineup.new()
   for trail in try lay_trails(edit rng, ground, lines, order.trails) { _ = lineup.add_trail(trail) }
   if lineup.trails.size != order.trails { return none }
-  deal_decoys(edit rng, edit lineup, order.decoys)
+  deal_decoys(edit rng, edit lineup, ground, order.decoys)
   lineup.shuffle(edit rng)
   if lineup.choices.size != order.trails + order.decoys { return none }
 

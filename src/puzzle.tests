@@ -73,7 +73,7 @@ test "a rise that's only made by a bend, at the head of a gully, isn't called a 
   ])
   heights = List.filled_by(course.length() + 1, at => ground.height_at(course.place_at(at)))
   profile = Profile.of(heights) else panic("it's readable")
-  expect not inversions(course, profile).any(mistake => mistake.inverts(:ridge))
+  expect not inversions(ground, course, profile).any(mistake => mistake.inverts(:ridge))
 }
 
 // The part of a contour between two places on it, closed by a straight line. On a loop it's the
@@ -104,7 +104,8 @@ test "on the map, a valley's contour bends around lower ground, and a ridge's ar
   lines = contours.trace(ground)
   for _ in 0..100_000 {
     trail = try_trail(edit rng, ground, lines) else continue
-    for fold in inversions(trail.route, trail.profile).filter_map(mistake => mistake.inverted) {
+    for fold in inversions(ground, trail.route, trail.profile)
+        .filter_map(mistake => mistake.inverted) {
       next = trail.profile.steps.count(step => step <= fold.turn)
       (going_in, coming_out) = (trail.crossings[next - 1], trail.crossings[next])
 
