@@ -76,6 +76,15 @@ test "a rise that's only made by a bend, at the head of a gully, isn't called a 
   expect not inversions(ground, course, profile).any(mistake => mistake.inverts(:ridge))
 }
 
+test "no contour runs under the ring at a trail's finish" {
+  puzzle = make(Order { seed: 902, trails: 4, decoys: 5 })
+  for trail in puzzle.lineup.trails {
+    for piece in puzzle.contours.flat_map(contour => geometry.segments(contour.points)) {
+      expect piece.distance_to(trail.route.finish()) > 4.5
+    }
+  }
+}
+
 // The part of a contour between two places on it, closed by a straight line. On a loop it's the
 // shorter way around.
 fn cut_off(contour: Contour, one: Place, other: Place) -> Contour {
