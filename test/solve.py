@@ -11,8 +11,9 @@ from collections import defaultdict
 from pages import groups, lines, make_pages, pairs, texts, transform
 
 INTERVAL = 20
-MIN_GAP = 0.5  # pixels of paper between two contours
+MIN_GAP = 0.5  # pixels of paper between a contour and another, or a trail's mark
 BEND = 4  # pixels along one contour, within which its ink may overlap
+ROUNDING = 0.01  # how far the SVG's two decimals can move a trail's points
 
 
 def side(a, b, point):
@@ -23,6 +24,12 @@ def distance(a, b, point):
     dx, dy = b[0] - a[0], b[1] - a[1]
     t = min(1, max(0, ((point[0] - a[0]) * dx + (point[1] - a[1]) * dy) / (dx * dx + dy * dy)))
     return math.dist(point, (a[0] + t * dx, a[1] + t * dy))
+
+
+def gap(a, b, c, d):
+    if side(a, b, c) * side(a, b, d) < 0 and side(c, d, a) * side(c, d, b) < 0:
+        return 0
+    return min(distance(a, b, c), distance(a, b, d), distance(c, d, a), distance(c, d, b))
 
 
 def crossings(path, contours):
@@ -60,9 +67,22 @@ def check_ink_stays_apart(group):
             if between < 1e-6:
                 continue
             needed = (widths[one] + widths[other]) / 2 + MIN_GAP if between > BEND + 1e-6 else 2e-6
-            crosses = side(a, b, c) * side(a, b, d) < 0 and side(c, d, a) * side(c, d, b) < 0
-            gap = min(distance(a, b, c), distance(a, b, d), distance(c, d, a), distance(c, d, b))
-            assert not crosses and gap > needed - 1e-6, f"contours meet near {a}"
+            assert gap(a, b, c, d) > needed - 1e-6, f"contours meet near {a}"
+
+
+def check_marks(trail, group):
+    """Checks that a trail's two ends have the right marks, and that no contour touches either."""
+    [route], triangle, ring = lines(trail), trail.find("{*}polygon"), trail.find("{*}circle")
+    corners = [tuple(map(float, pair.split(","))) for pair in triangle.get("points").split()]
+    edges = list(pairs(corners + corners[:1]))
+    assert len({side(a, b, route[0]) > 0 for a, b in edges}) == 1, "the start isn't marked"
+    assert (float(ring.get("cx")), float(ring.get("cy"))) == route[-1], "the finish isn't marked"
+    radius = float(ring.get("r")) + float(ring.get("stroke-width")) / 2
+    for line, contour in zip(group.findall("{*}polyline"), lines(group)):
+        needed = float(line.get("stroke-width")) / 2 + MIN_GAP - ROUNDING
+        for a, b in pairs(contour):
+            assert all(gap(a, b, *edge) > needed for edge in edges), f"a contour touches {route[0]}"
+            assert distance(a, b, route[-1]) - radius > needed, f"a contour touches {route[-1]}"
 
 
 def read_labels(sheet, contours):
@@ -154,6 +174,7 @@ def check_puzzle(seed, trail_count, decoy_count):
     assert len(trails) == len(answers) == trail_count
     for trail, answer in zip(trails, answers):
         [route], [name] = lines(trail), texts(trail)
+        check_marks(trail, groups(sheet, "contours")[0])
         on_map = [(heights[index], place) for index, place in crossings(route, contours)]
         [letter] = [letter for letter, crossed in profiles.items() if crossed == heights_of(on_map)]
         assert texts(answer)[:2] == [name, f"is profile {letter}"]
