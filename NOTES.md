@@ -29,6 +29,7 @@
   no loops too small to make out.
 - At least half a pixel (0.13 mm) of paper shows between two contours, and between two parts of one
   that are more than 4 pixels apart along it. Nearer parts are a bend, whose ink may overlap.
+  As much shows between a contour and the mark at a trail's start or finish.
 - Every trail is 2 km long, and a sheet's profiles share one scale, so size is no clue.
 - Trails don't meet. Each crosses at least seven contours, and at least one valley or ridge.
 - A dip or a rise only counts as a valley or a ridge if it's away from the trail's bends, and a

@@ -1,19 +1,43 @@
-// How wide the contours are drawn, and whether they still stay apart at that width.
+// How large the contours and the trails' marks are drawn, and whether they stay apart at that size.
 import ./contours { Contour }
 import ./geometry { Segment, segments }
-import ./terrain { Level }
+import ./route { Route }
+import ./terrain { Level, Place }
 
 // These are all in pixels.
 const light_width = 0.7
 const heavy_width = 1.4
 const min_gap = 0.5      // of bare paper between two lines
 const bend_length = 4.0  // Two parts of a line that are this near along it are just a bend.
+pub const finish_radius = 3.6
+pub const finish_width = 1.8
 
 // As on most maps, every fifth contour is heavier.
 pub fn is_heavy(level: Level) -> Bool { level % 5 == 0 }
 
 pub fn contour_width(level: Level) -> F64 {
   if is_heavy(level) { heavy_width } else { light_width }
+}
+
+// The corners of a start mark, which is a triangle that points the way.
+pub fn start_corners(at: Place, way: Place) -> List<Place> {
+  side = way.perpendicular() * 5.0
+  [at + way * 6.5, at - way * 4.0 + side, at - way * 4.0 - side]
+}
+
+// Whether bare paper shows around the marks at a route's two ends. A reader couldn't tell whether
+// the route reaches a contour that ran under one.
+pub fn has_clear_marks(route: Route, contours: [Contour]) -> Bool {
+  corners = start_corners(route.start(), route.setting_off())
+  edges = segments(corners + [corners[0]])
+  finish = Segment { from: route.finish(), to: route.finish() }
+  contours.all(contour => {
+    room = contour_width(contour.level) / 2.0 + min_gap
+    segments(contour.points).all(piece => {
+      not piece.is_within(finish, finish_radius + finish_width / 2.0 + room)
+        and not edges.any(edge => piece.is_within(edge, room))
+    })
+  })
 }
 
 // A straight piece of a contour. `start` and `end` are distances along the contour.

@@ -2,7 +2,7 @@
 import markup
 import vectors { vec2 }
 import ./contours { Contour }
-import ./ink { contour_width, is_heavy }
+import ./ink { contour_width, finish_radius, finish_width, is_heavy, start_corners }
 import ./labels { Label }
 import ./route { Route }
 import ./svg { Font, number }
@@ -57,17 +57,16 @@ pub fn name_tag(middle: Place, trail: Blaze) -> Html {
     """
 }
 
-// A triangle that points the way.
 pub fn start_mark(at: Place, way: Place, color: Str) -> Html {
-  side = way.perpendicular() * 5.0
-  corners = [at + way * 6.5, at - way * 4.0 + side, at - way * 4.0 - side]
   """
-    <polygon points="{svg.points(corners)}" fill="{color}"/>
+    <polygon points="{svg.points(start_corners(at, way))}" fill="{color}"/>
 
     """
 }
 
-pub fn finish_mark(at: Place, color: Str) -> Html { svg.ring(at, 3.6, color, 1.8) }
+pub fn finish_mark(at: Place, color: Str) -> Html {
+  svg.ring(at, finish_radius, color, finish_width)
+}
 
 pub fn trail(route: Route, color: Str) -> Html {
   Html.join([

@@ -94,6 +94,7 @@ fn try_trail(edit rng: Rng, ground: Terrain, contours: [Contour]) -> Trail? {
   profile = try trail.measure(course, ground)
   if profile.levels.size < min_crossings or not fits_chart(profile) { return none }
   if inversions(ground, course, profile).is_empty() { return none }
+  if not ink.has_clear_marks(course, contours) { return none }
   Trail.of(course, profile, contours)
 }
 
