@@ -1,4 +1,6 @@
+import random
 import vectors { vec2 }
+import ./mountain
 
 // Straight contours that run north to south, this many pixels apart.
 fn slope(spacing: Int, rows: Int) -> Terrain {
@@ -26,4 +28,13 @@ test "crowded contours get no labels" { expect labels_on(slope(4, 30)).is_empty(
 test "labels keep away from a trail" {
   trail = Segment { from: vec2(20.0, 0.0), to: vec2(20.0, 120.0) }
   expect labels_on(slope(40, 30), [trail]).map(label => label.level) == [2]
+}
+
+test "a label doesn't blank out the far side of a hairpin" {
+  var rng = random.new(448)
+  ground = mountain.generate(edit rng)
+  lines = contours.trace(ground)
+  far_side = vec2(340.0, 79.15)
+  expect lines.any(contour => contour.points.has(far_side))
+  expect place(ground, lines, []).all(label => label.span.distance_to(far_side) > 3.0)
 }
