@@ -38,3 +38,29 @@ test "a label doesn't blank out the far side of a hairpin" {
   expect lines.any(contour => contour.points.has(far_side))
   expect place(ground, lines, []).all(label => label.span.distance_to(far_side) > 3.0)
 }
+
+// How much of the contours lies under a label, which blanks out 3 pixels on each side of its span.
+fn hidden_length(span: Segment, lines: [Contour]) -> F64 {
+  way = (span.to - span.from) / span.length()
+  var hidden = 0.0
+  for piece in lines.flat_map(contour => geometry.segments(contour.points)) {
+    if not piece.is_within(span, 3.0) { continue }
+    for tenth in 0..10 {
+      offset = piece.from.mix(piece.to, (F64(tenth) + 0.5) / 10.0) - span.from
+      if 0.0 < way.dot(offset) < span.length() and way.cross(offset).abs() < 3.0 {
+        hidden += piece.length() / 10.0
+      }
+    }
+  }
+
+  hidden
+}
+
+test "a label takes the place of about its own length of line, and no more" {
+  var rng = random.new(u64(each(0..400)))
+  ground = mountain.generate(edit rng)
+  lines = contours.trace(ground)
+  for label in place(ground, lines, []) {
+    expect 0.9 < hidden_length(label.span, lines) / label.span.length() < 1.15
+  }
+}
