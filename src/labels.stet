@@ -1,7 +1,7 @@
 // Finds places along the contours to write their heights.
 import ./contours { Contour }
 import ./geometry { Segment }
-import ./terrain { Level, Terrain }
+import ./terrain { Level, Place, Terrain }
 
 // A height that's written in a gap in a contour. `contour` is a position in the map's list of them.
 pub data Label { contour: Size, level: Level, span: Segment }
@@ -16,7 +16,15 @@ const repeat_distance = 260.0  // between two labels on one contour
 // A stretch of a contour that could hold a label, and how far it curves away on average.
 data Spot { span: Segment, bow: F64 }
 
-// Returns the stretches that are straight enough, with the straightest first.
+// Whether the place is alongside a label, and too near. Past the label's ends it isn't.
+fn is_beside(span: Segment, place: Place) -> Bool {
+  along = span.to - span.from
+  0.0 < along.dot(place - span.from) < along.length_squared()
+    and span.distance_to(place) < contour_room
+}
+
+// Returns the stretches that are straight enough, and that the contour doesn't come back beside,
+// with the straightest first.
 fn spots(contour: Contour) -> List<Spot> {
   var found = List<Spot>()
   for first, from in contour.points {
@@ -28,7 +36,9 @@ fn spots(contour: Contour) -> List<Spot> {
       to: from + (contour.points[last] - from).normalize_or_zero() * label_length,
     }
 
-    if contour.points[first..last].all(point => span.distance_to(point) <= max_bow) {
+    if contour.points[first..last].all(point => span.distance_to(point) <= max_bow)
+        and not contour.points[..first].any(point => is_beside(span, point))
+        and not contour.points[last + 1..].any(point => is_beside(span, point)) {
       bow = contour.points[first..last].sum(point => span.distance_to(point)) / F64(count)
       found.push(Spot { span, bow })
     }
