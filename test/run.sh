@@ -6,3 +6,8 @@ set -e
 "$PROGRAM" --seed 7 --out saved.svg
 cmp printed.svg saved.svg
 "$PROGRAM" --help | grep -q usage
+
+# The key can't go to the file that the sheet is being printed to.
+status=0
+"$PROGRAM" --seed 7 --key both.svg > both.svg || status=$?
+test $status = 2
