@@ -11,3 +11,7 @@ cmp printed.svg saved.svg
 status=0
 "$PROGRAM" --seed 7 --key both.svg > both.svg || status=$?
 test $status = 2
+
+# Either page can go down a pipe of its own, as with `--out >(lp)`.
+"$PROGRAM" --seed 7 --key key.svg --out /dev/fd/3 3>&1 > /dev/null | cmp - printed.svg
+"$PROGRAM" --seed 7 --key /dev/fd/3 3>&1 > /dev/null | cmp - key.svg
