@@ -42,4 +42,4 @@
 - Changing `--trails` or `--decoys` may change the map too. A seed is only promised to repeat with
   the same version of the program.
 - The key is saved before the sheet, and no sheet is written if that fails. Both replace an existing
-  file, and they can't be the same file.
+  file, and they can't go to the same file or pipe, even by a link or by redirecting the output.

@@ -1,4 +1,5 @@
 import cli
+import file_details
 import io
 import ./key
 import ./puzzle { DecoyCount, Order, Puzzle, TrailCount }
@@ -24,12 +25,15 @@ Options is cli.Cli {
 // A seed that the program picks is short enough to copy from a printed sheet.
 const picked_seeds = 1_000_000
 
-// `is_within` is used because it also compares files that don't exist yet.
+// Unlike `io.is_same_file`, this also compares files that don't exist yet, and links to them.
+fn lead_to_one_file(one: Path, other: Path) -> Bool {
+  if io.stat(one) is not none or io.stat(other) is not none { return io.is_same_file(one, other) }
+  (first, second) = (file_details.resolve_link(one), file_details.resolve_link(other))
+  io.is_within(first, second) and io.is_within(second, first)
+}
+
 fn Options.has_one_file_for_both(self) -> Bool {
-  @out is some(out)
-    and @key is some(key_file)
-    and io.is_within(out.path(), key_file.path())
-    and io.is_within(key_file.path(), out.path())
+  @key is some(file) and lead_to_one_file(file.path(), @out?.path() else "/dev/stdout")
 }
 
 // The key goes first, so that nobody is left with a sheet whose key couldn't be saved.
@@ -42,7 +46,7 @@ fn main() -> u8 {
   options = cli.read<Options>("contours") catch e { return cli.report(e) }
   is_clash = options.has_one_file_for_both() catch e { return io.report(3, "contours: {e}") }
   if is_clash {
-    return cli.report(cli.invalid("contours", "--out and --key are the same file"))
+    return cli.report(cli.invalid("contours", "the sheet and the key would go to the same file"))
   }
 
   order = Order {
