@@ -58,3 +58,9 @@ test "no sheet is printed if its key can't be saved" with scenarios {
     expect failed.exit_code == 3 and failed.stdout == ""
   })
 }
+
+test "the default sheet asks to be printed on A4, with no margins added" with scenarios {
+  with_tool(() => {
+    expect run_command("-s 7").stdout.contains(`@page { size: 210mm 297mm; margin: 0 }`)
+  })
+}
