@@ -159,6 +159,9 @@ def check_answer(answer, route, on_map):
 
 def check_puzzle(seed, trail_count, decoy_count):
     sheet, key = make_pages(seed, trail_count, decoy_count)
+    for page in (sheet, key):
+        paper = f"@page {{ size: {page.get('width')} {page.get('height')}; margin: 0 }}"
+        assert page.findtext("{*}style") == paper, "a browser would split this page"
 
     contours = lines(groups(sheet, "contours")[0])
     assert lines(groups(key, "contours")[0]) == contours
