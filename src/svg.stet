@@ -83,15 +83,22 @@ pub fn Grid.corner(self, cell: Size) -> Place {
 
 pub fn Grid.bottom(self, cells: Size) -> F64 { @top + F64(cells.ceil_div(@columns)) * @row_height }
 
+// Tells a browser to print the file as one page of this height. A template can't put a style in an
+// SVG, but this one is safe, since only a number goes into it.
+fn paper_size(millimeters: Int) -> Html {
+  markup.any_html("<style>@page \{ size: 210mm {millimeters}mm; margin: 0 }</style>")
+}
+
 // Returns a whole file, which is as tall as A4 unless its parts reach lower.
 pub fn page(title: Str, parts: [Html], parts_bottom: F64, footer: Str) -> Text {
   height = max(parts_bottom + 40.0, a4_height)
   small_print = Font { size: 8.5, color: faint_ink, anchor: :end }
   footnote = text(vec2(page_width - margin, height - 28.0), footer, small_print)
-  millimeters = (height * 210.0 / page_width).round()
+  millimeters = (height * 210.0 / page_width).round().to_int() else panic("a page has a height")
   file: Html = """
-    <svg xmlns="http://www.w3.org/2000/svg" width="210mm" height="{number(millimeters)}mm" viewBox="0 0 {number(page_width)} {number(height)}" font-family="Helvetica, Arial, 'Liberation Sans', sans-serif" stroke-linejoin="round" stroke-linecap="round">
+    <svg xmlns="http://www.w3.org/2000/svg" width="210mm" height="{millimeters}mm" viewBox="0 0 {number(page_width)} {number(height)}" font-family="Helvetica, Arial, 'Liberation Sans', sans-serif" stroke-linejoin="round" stroke-linecap="round">
     <title>{title}</title>
+    {paper_size(millimeters)}
     <rect width="100%" height="100%" fill="#fff"/>
     {Html.join(parts)}{footnote}</svg>
 
