@@ -46,6 +46,19 @@ test "a profile's mirror image doesn't show that it's true" {
   expect reversals.any(mistake => mistake.inverted is not none)
 }
 
+test "of three look-alikes, the true profile is sometimes the lower curve and sometimes the higher" {
+  var seen = Set<Landform>()
+  for seed in 0..10 {
+    choices = make(Order { seed: u64(seed), trails: 4, decoys: 5 }).lineup.choices
+    for choice in choices {
+      fold = choice.mistake?.inverted else continue
+      if choices.count(other => other.trail == choice.trail) == 3 { seen.add(fold.landform) }
+    }
+  }
+
+  expect seen.size == 2
+}
+
 test "even a lone decoy mistakes a valley for a ridge" {
   lineup = make(Order { seed: each(1, 2, 3, 4, 5), trails: 2, decoys: 1 }).lineup
   expect lineup.choices.any(choice => choice.mistake?.inverted?.landform == :valley)
