@@ -4,12 +4,20 @@
 Each decoy is set beside the true profile that it was made from. A clue gives each curve a number,
 and the guess is the curve with the lower one, or a coin if they look the same. A clue that's mostly
 wrong is as useful as one that's mostly right. Give this a number to try that many seeds.
+
+Two giveaways can cancel out, so the guesses are also split by what a pupil can see: the size of the
+sheet, and whether two profiles look alike or three.
 """
+import math
 import sys
 from collections import defaultdict
 from multiprocessing import Pool
 
 from pages import groups, lines, make_pages, pairs, texts
+
+# Trails and decoys.
+DEFAULT_SIZE = (4, 5)
+OTHER_SIZES = [(2, 1), (2, 3), (3, 4), (5, 7)]
 
 
 def read_meters(chart):
@@ -54,35 +62,42 @@ CLUES = [
 ]
 
 
-def read_leads(seed):
-    """Returns each decoy's kind, and how much higher each clue is for it than for the true curve."""
-    sheet, key = make_pages(seed, 4, 5)
+def read_leads(seed, size):
+    """Returns each decoy's groups, and how much higher each clue is for it than for the true curve."""
+    sheet, key = make_pages(seed, *size)
     curves = {texts(chart)[0]: read_meters(chart) for chart in groups(sheet, "profile")}
     truths = {texts(answer)[0]: curves[texts(answer)[1][-1]] for answer in groups(key, "answer")}
+    notes = [texts(note)[:2] for note in groups(key, "decoy")]
     found = []
-    for note in groups(key, "decoy"):
-        letter, caption = texts(note)[:2]
-        kind = "reversed" if "backward" in caption else "inverted"
-        truth, decoy = truths[caption.split()[0]], curves[letter]
-        found.append((kind, {name: clue(decoy) - clue(truth) for name, clue, _, _ in CLUES}))
+    for letter, caption in notes:
+        trail, kind = caption.split()[0], "reversed" if "backward" in caption else "inverted"
+        alike = 1 + sum(other.split()[0] == trail for _, other in notes)
+        leads = {name: clue(curves[letter]) - clue(truths[trail]) for name, clue, _, _ in CLUES}
+        found.append((f"{kind} decoys among {alike} alike, at size {size}", leads))
+        if size == DEFAULT_SIZE:
+            found.append((kind, leads))
     return found
 
 
 def main(seed_count):
-    kinds = defaultdict(list)
+    sheets = [(1000 + i, DEFAULT_SIZE) for i in range(seed_count)]
+    sheets += [(1000 + i, size) for size in OTHER_SIZES for i in range(seed_count // 10)]
+    decoys = defaultdict(list)
     with Pool(4) as pool:
-        for sheet in pool.map(read_leads, range(1000, 1000 + seed_count)):
-            for kind, leads in sheet:
-                kinds[kind].append(leads)
+        for sheet in pool.starmap(read_leads, sheets, chunksize=1):
+            for group, leads in sheet:
+                decoys[group].append(leads)
 
     giveaways = []
-    for kind in ("inverted", "reversed"):
+    for group in sorted(decoys):
+        # A split group is smaller, so chance gets two standard deviations more room there.
+        room = 0 if group in ("inverted", "reversed") else 100 / math.sqrt(len(decoys[group]))
         for name, _, least, allowed in CLUES:
-            leads = [decoy[name] for decoy in kinds[kind]]
+            leads = [decoy[name] for decoy in decoys[group]]
             percent = sum(50 if abs(lead) < least else 100 * (lead > 0) for lead in leads) / len(leads)
-            print(f"{percent:.0f}% right by {name}, of {len(leads)} {kind} decoys")
-            if abs(percent - 50) > allowed:
-                giveaways.append(f"{name} ({kind})")
+            print(f"{percent:.0f}% right by {name}, of {len(leads)} {group}")
+            if abs(percent - 50) > allowed + room:
+                giveaways.append(f"{name} ({group})")
     assert not giveaways, f"the answers are given away by {', '.join(giveaways)}"
 
 
