@@ -6,10 +6,9 @@
   profile. It always climbs a little less in all, it bends a little more in all three times out of
   four, and any sharp seam lies halfway between two contours. Hiding those would take a new way of
   making decoys.
-- **Should a lone decoy always be a valley read as a ridge?** It is, since the spec names that
-  mistake. But then a pupil who knows this can pick the lower of the two curves.
 - **Does "mistake a valley for a ridge" cover the opposite mistake too?** It's one confusion, so
-  decoys make it both ways, and the key says which.
+  decoys make it both ways, and the key says which. A sheet with only one such decoy has the
+  opposite mistake half the time. If it were always a valley, the lower curve would always be true.
 - **What is "detail that the map doesn't show"?** It's taken to be anything but the heights of the
   contours that a trail crosses, in order. A decoy that differs from a trail only between two
   contours, or only in how far apart its crossings are, is discarded.
@@ -34,8 +33,8 @@
 - Trails don't meet. Each crosses at least seven contours, and at least one valley or ridge.
 - A dip or a rise only counts as a valley or a ridge if it's away from the trail's bends, and a
   straight shortcut between the crossings on either side would dip or rise too, by at least 2 m.
-- Each trail gets one decoy before any gets a second. If there are any, one mistakes a valley for a
-  ridge. After that, ridges and valleys take turns as far as the trails allow.
+- Each trail gets one decoy before any gets a second. If there are any, at least one inverts a
+  landform. A coin picks a valley or a ridge for the first, and after that the two take turns.
 - A decoy has as many tops and dips as its true profile, and as many of them are pointed.
 - When a trail has two decoys, the reversed one is made from the other decoy half the time, so that
   comparing the three doesn't reveal the true one.

@@ -1,6 +1,7 @@
 // Searches for a mountain and trails that make a fair puzzle.
 import random { Rng }
 import ./contours { Contour, are_traced, never_cross_or_touch, skip_no_level }
+import ./dealing { Hand }
 import ./ink
 import ./labels { Label }
 import ./lineup { Lineup }
@@ -54,7 +55,7 @@ NoPuzzle is Shown {
   fn text(self) -> LogLine { "seed {@seed} gave no fair puzzle, so try another" }
 }
 
-const mountains_to_try = 100
+const mountains_to_try = 400
 const routes_to_try = 200_000  // on each mountain
 
 // A trail with fewer crossings is dull, and a profile that spans more intervals is cramped.
@@ -83,7 +84,9 @@ fn inversions(ground: Terrain, route: Route, profile: Profile) -> List<Misreadin
     })
 }
 
-fn can_invert(ground: Terrain, trail: Trail, landform: Landform) -> Bool {
+// Whether the trail has the landform that this hand inverts, if it inverts one.
+fn suits(ground: Terrain, trail: Trail, hand: Hand) -> Bool {
+  landform = hand.inverted else return true
   inversions(ground, trail.route, trail.profile).any(mistake => mistake.inverts(landform))
 }
 
@@ -98,81 +101,65 @@ fn try_trail(edit rng: Rng, ground: Terrain, contours: [Contour]) -> Trail? {
   Trail.of(course, profile, contours)
 }
 
-// Returns `count` trails that stay clear of each other, including the pool's last.
-fn fit_together(pool: [Trail], count: Int) -> List<Trail>? {
-  last = try pool.last()
-  if count == 1 { return [last] }
+// A trail, with the decoys that it's to get.
+data Dealt { trail: Trail, hand: Hand }
 
-  apart = pool[..pool.size - 1].filter(other => other.route.stays_clear_of(last.route))
-  for size in count - 1..=apart.size {
-    if fit_together(apart[..size], count - 1) is some(others) { return others + [last] }
+// Gives the first hand to this trail and the rest to trails from the pool, all clear of each other.
+fn fit_together(ground: Terrain, trail: Trail, pool: [Trail], hands: [Hand]) -> List<Dealt>? {
+  if not suits(ground, trail, hands[0]) { return none }
+  if hands.size == 1 { return [Dealt { trail, hand: hands[0] }] }
+
+  apart = pool.filter(other => other.route.stays_clear_of(trail.route))
+  for next in apart {
+    others = fit_together(ground, next, apart, hands[1..]) else continue
+    return others + [Dealt { trail, hand: hands[0] }]
   }
 
   none
 }
 
 // Keeps every good trail until some of them fit together, since one that's laid across the middle
-// of the map can leave no room for the rest. Ridges are much commoner than valleys, so it waits for
-// a group in which the newest trail crosses a valley.
-fn lay_trails(edit rng: Rng, ground: Terrain, contours: [Contour], count: Int) -> List<Trail>? {
+// of the map can leave no room for the rest. Valleys are much rarer than ridges, so they're placed
+// first.
+fn lay_trails(edit rng: Rng, ground: Terrain, contours: [Contour], hands: [Hand]) -> List<Dealt>? {
+  rarest_first = hands.sorted_by(hand => (hand.inverted != :valley, hand.inverted is none))
   var pool = List<Trail>()
   for _ in 0..routes_to_try {
-    pool.push(try_trail(edit rng, ground, contours) else continue)
-    if not can_invert(ground, pool[pool.size - 1], :valley) { continue }
-    var trails = fit_together(pool, count) else continue
-    rng.shuffle(edit trails)
-    return trails
+    newest = try_trail(edit rng, ground, contours) else continue
+    if fit_together(ground, newest, pool, rarest_first) is some(laid) { return laid }
+    pool.push(newest)
   }
 
   none
 }
 
-// An inverted valley lies above the true walk and an inverted ridge below it, so the two take
-// turns, or a pupil could always pick the lower curve. Valleys go first.
-fn next_landform(lineup: Lineup) -> Landform {
-  used = lineup.choices.filter_map(choice => choice.mistake?.inverted?.landform)
-  if 2 * used.count(landform => landform == :valley) <= used.size { :valley } else { :ridge }
-}
-
-// Adds one of the trail's inversions, of this landform if it can, and returns it.
+// Adds one of the trail's inversions of this landform, and returns it.
 fn add_inversion(
   edit lineup: Lineup,
   ground: Terrain,
   trail: Size,
   wanted: Landform,
 ) -> Misreading? {
-  mistakes = inversions(ground, lineup.trails[trail].route, lineup.trails[trail].profile)
-  for mistake in mistakes.sorted_by(mistake => not mistake.inverts(wanted)) {
-    if lineup.add_decoy(trail, mistake) { return mistake }
+  for mistake in inversions(ground, lineup.trails[trail].route, lineup.trails[trail].profile) {
+    if mistake.inverts(wanted) and lineup.add_decoy(trail, mistake) { return mistake }
   }
 
   none
 }
 
-// Gives each trail one decoy before any gets a second, and uses both kinds about equally.
-fn deal_decoys(edit rng: Rng, edit lineup: Lineup, ground: Terrain, count: DecoyCount) {
-  var trails = List.filled_by(lineup.trails.size, i => i)
-  rng.shuffle(edit trails)
-  for turn in 0..min(count, trails.size) {
-    gets_two = turn + trails.size < count
-    if not gets_two and turn % 2 == 1 {
-      _ = lineup.add_decoy(trails[turn], Misreading { is_reversed: true })
-      continue
-    }
+// Adds those of the hand's decoys that are fair.
+fn add_decoys(edit rng: Rng, edit lineup: Lineup, ground: Terrain, trail: Size, hand: Hand) {
+  var forward = Misreading {}
+  if hand.inverted is some(landform) {
+    inversion = add_inversion(edit lineup, ground, trail, landform) else return
 
-    wanted = next_landform(lineup)
-    if trails[turn..].find_where(trail => can_invert(ground, lineup.trails[trail], wanted))
-        is some(later) {
-      trails.swap(turn, turn + later)
-    }
+    // If the reversed decoy always came from the true profile, that would be the only one with two
+    // look-alikes, and nobody would need the map.
+    if rng.chance(0.5) { forward = inversion }
+  }
 
-    inversion = add_inversion(edit lineup, ground, trails[turn], wanted) else continue
-    if gets_two {
-      // If the reversed decoy always came from the true profile, that would be the only one with
-      // two look-alikes, and nobody would need the map.
-      forward = if rng.chance(0.5) { inversion } else { Misreading {} }
-      _ = lineup.add_decoy(trails[turn], Misreading { ..forward, is_reversed: true })
-    }
+  if hand.has_reversal {
+    _ = lineup.add_decoy(trail, Misreading { ..forward, is_reversed: true })
   }
 }
 
@@ -184,7 +171,7 @@ fn shows_heights(labels: [Label], trail: Trail) -> Bool {
   )
 }
 
-fn try_mountain(edit rng: Rng, order: Order) -> Puzzle? {
+fn try_mountain(edit rng: Rng, order: Order, hands: [Hand]) -> Puzzle? {
   claim if result is some(puzzle) { puzzle.order == order }
 
   ground = mountain.generate(edit rng)
@@ -194,16 +181,13 @@ fn try_mountain(edit rng: Rng, order: Order) -> Puzzle? {
   if lines.any(line => line.is_hollow() or line.is_speck()) { return none }
   if not ink.stays_apart(lines) { return none }
 
-  var lineup = Lineup.new()
-  for trail in try lay_trails(edit rng, ground, lines, order.trails) { _ = lineup.add_trail(trail) }
+  var laid = try lay_trails(edit rng, ground, lines, hands), lineup = Lineup.new()
+  rng.shuffle(edit laid)
+  for dealt in laid { _ = lineup.add_trail(dealt.trail) }
   if lineup.trails.size != order.trails { return none }
-  deal_decoys(edit rng, edit lineup, ground, order.decoys)
+  for trail, dealt in laid { add_decoys(edit rng, edit lineup, ground, trail, dealt.hand) }
   lineup.shuffle(edit rng)
   if lineup.choices.size != order.trails + order.decoys { return none }
-
-  has_valley_decoy =
-    lineup.choices.any(choice => choice.mistake is some(mistake) and mistake.inverts(:valley))
-  if order.decoys > 0 and not has_valley_decoy { return none }
 
   heights = labels.place(ground, lines, lineup.trails.flat_map(trail => trail.route.footprint()))
   if not lineup.trails.all(trail => shows_heights(heights, trail)) { return none }
@@ -213,9 +197,11 @@ fn try_mountain(edit rng: Rng, order: Order) -> Puzzle? {
 pub fn make(order: Order) -> Puzzle uses nothing {
   claim if succeeds { result.order == order }
 
-  var rng = random.new(order.seed)
+  // The hands get numbers of their own, so that nothing on the map hints at them.
+  var rng = random.new(order.seed), dealer = random.new(~order.seed)
+  hands = dealing.deal(edit dealer, order.trails, order.decoys)
   for _ in 0..mountains_to_try {
-    if try_mountain(edit rng, order) is some(puzzle) { return puzzle }
+    if try_mountain(edit rng, order, hands) is some(puzzle) { return puzzle }
   }
 
   fail NoPuzzle { seed: order.seed }

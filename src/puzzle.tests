@@ -59,9 +59,22 @@ test "of three look-alikes, the true profile is sometimes the lower curve and so
   expect seen.size == 2
 }
 
-test "even a lone decoy mistakes a valley for a ridge" {
-  lineup = make(Order { seed: each(1, 2, 3, 4, 5), trails: 2, decoys: 1 }).lineup
-  expect lineup.choices.any(choice => choice.mistake?.inverted?.landform == :valley)
+test "a lone decoy mistakes a valley for a ridge on some sheets, and the opposite on the rest" {
+  var seen = Set<Landform>()
+  for seed in 0..10 {
+    choices = make(Order { seed: u64(seed), trails: 2, decoys: 1 }).lineup.choices
+    [fold] = choices.filter_map(choice => choice.mistake?.inverted) else panic("it's inverted")
+    seen.add(fold.landform)
+  }
+
+  expect seen.size == 2
+}
+
+test "a default sheet mistakes a valley for a ridge, and a ridge for a valley" {
+  lineup = make(Order { seed: each(1, 2, 3, 4, 5), trails: 4, decoys: 5 }).lineup
+  for landform in Landform.all {
+    expect lineup.choices.any(choice => choice.mistake?.inverted?.landform == landform)
+  }
 }
 
 test "a mountain whose summit loops touch on the page is passed over" {
