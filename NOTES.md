@@ -6,6 +6,13 @@
   profile. It always climbs a little less in all, it bends a little more in all three times out of
   four, and any sharp seam lies halfway between two contours. Hiding those would take a new way of
   making decoys.
+- **May a pupil gain from knowing the land, or the program?** Where two look-alikes are more than
+  120 m apart, as one pair in 20 is, the higher is true nine times in ten, since the mountains have
+  big ridges and small valleys. And as the two take turns, solving one such pair on a default sheet
+  settles the other. A coin for each would stop that, but a quarter of the sheets would have no valley.
+- **Should a sheet carry a version, or leave out its seed?** The command at its foot gives the key
+  to any pupil who has the program. And a later version may answer that command with another
+  puzzle's key, with no warning.
 - **Does "mistake a valley for a ridge" cover the opposite mistake too?** It's one confusion, so
   decoys make it both ways, and the key says which. A sheet with only one such decoy has the
   opposite mistake half the time. If it were always a valley, the lower curve would always be true.
@@ -33,6 +40,7 @@
 - Trails don't meet. Each crosses at least seven contours, and at least one valley or ridge.
 - A dip or a rise only counts as a valley or a ridge if it's away from the trail's bends, and a
   straight shortcut between the crossings on either side would dip or rise too, by at least 2 m.
+  A pass counts too, as whichever the walk makes it look like.
 - Each trail gets one decoy before any gets a second. If there are any, at least one inverts a
   landform. A coin picks a valley or a ridge for the first, and after that the two take turns.
 - A decoy has as many tops and dips as its true profile, and as many of them are pointed.
