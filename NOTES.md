@@ -1,24 +1,7 @@
 # Notes
 
 ## Open questions
-- **How little may a curve's shape tell?** Rule 6 is taken to be about what a pupil can see at a
-  glance. A program that measures the curves can still tell an inverted landform from its true
-  profile. It always climbs a little less in all, it bends a little more in all three times out of
-  four, and any sharp seam lies halfway between two contours. Hiding those would take a new way of
-  making decoys.
-- **May a pupil gain from knowing the land, or the program?** Where two look-alikes are more than
-  120 m apart, as one pair in 20 is, the higher is true nine times in ten, since the mountains have
-  big ridges and small valleys. And as the two take turns, solving one such pair on a default sheet
-  settles the other. A coin for each would stop that, but a quarter of the sheets would have no valley.
-- **Should a sheet carry a version, or leave out its seed?** The command at its foot gives the key
-  to any pupil who has the program. And a later version may answer that command with another
-  puzzle's key, with no warning.
-- **Does "mistake a valley for a ridge" cover the opposite mistake too?** It's one confusion, so
-  decoys make it both ways, and the key says which. A sheet with only one such decoy has the
-  opposite mistake half the time. If it were always a valley, the lower curve would always be true.
-- **What is "detail that the map doesn't show"?** It's taken to be anything but the heights of the
-  contours that a trail crosses, in order. A decoy that differs from a trail only between two
-  contours, or only in how far apart its crossings are, is discarded.
+None.
 
 ## Rules that must always hold
 1. Contours never cross or touch, at the width that they're drawn.
@@ -27,7 +10,8 @@
 4. I can rule out every decoy from what's printed. I never have to guess a contour's height, or
    whether a line just reaches a contour or just misses it.
 5. The key links every crossing on the map to the same crossing on the right profile.
-6. The sheet doesn't give the answers away.
+6. The sheet doesn't give the answers away. That's about what a pupil sees at a glance, and not
+   what measuring finds.
 7. The same seed and options make the same puzzle, so I can print its key later.
 
 ## Other rules
@@ -41,6 +25,10 @@
 - A dip or a rise only counts as a valley or a ridge if it's away from the trail's bends, and a
   straight shortcut between the crossings on either side would dip or rise too, by at least 2 m.
   A pass counts too, as whichever the walk makes it look like.
+- "Detail that the map doesn't show" is anything but the heights of the contours that a trail
+  crosses, in order. A decoy that differs from a trail only between two contours, or only in how far
+  apart its crossings are, is discarded.
+- Mistaking a ridge for a valley counts, as well as a valley for a ridge, and the key says which.
 - Each trail gets one decoy before any gets a second. If there are any, at least one inverts a
   landform. A coin picks a valley or a ridge for the first, and after that the two take turns.
 - A decoy has as many tops and dips as its true profile, and as many of them are pointed.
