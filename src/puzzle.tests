@@ -77,6 +77,20 @@ test "a default sheet mistakes a valley for a ridge, and a ridge for a valley" {
   }
 }
 
+test "no decoy plunges far below its true walk" {
+  lineup = make(Order { seed: 2, trails: 4, decoys: 5 }).lineup
+  for choice in lineup.choices {
+    mistake = choice.mistake else continue
+    if mistake.inverted is none { continue }
+    truth = lineup.trails[choice.trail].profile.heights
+    drawn = choice.profile.heights
+    forward = if mistake.is_reversed { drawn.reversed() } else { drawn }
+    plunge = List.filled_by(truth.size, step => truth[step] - forward[step]).max()
+      else panic("it has a start")
+    expect plunge <= 10_000
+  }
+}
+
 test "a mountain whose summit loops touch on the page is passed over" {
   var rng = random.new(1024)
   touching = contours.trace(mountain.generate(edit rng))
