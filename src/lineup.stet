@@ -1,7 +1,7 @@
 // The trails and the profiles that are offered for them. Nothing gets in that would leave a trail
 // with two answers.
 import random { Rng }
-import ./misreading { Misreading, is_landform, is_misread }
+import ./misreading { Misreading, is_landform, is_misread, stays_near }
 import ./profile { Profile }
 import ./trail { Trail }
 
@@ -32,6 +32,13 @@ pub type Lineup { pub readonly trails: List<Trail> = [], pub readonly choices: L
   claim every choice in @choices {
     choice.trail < @trails.size
       and (choice.mistake is none or choice.profile.looks_like(@trails[choice.trail].profile))
+  }
+  // No inverted decoy is more than 100 m from its true walk.
+  claim every choice in @choices {
+    choice.trail < @trails.size
+      and if choice.mistake is some(mistake) {
+        stays_near(@trails[choice.trail].profile.heights, mistake, choice.profile.heights)
+      }
   }
 
 pub fn Lineup.new() -> Lineup { Lineup {} }

@@ -49,6 +49,14 @@ pub spec fn is_misread(truth: [Height], mistake: Misreading, drawn: [Height]) ->
   }
 }
 
+// Walked in the same direction, what's drawn is nowhere more than 100 m above or below the true
+// walk.
+pub spec fn stays_near(truth: [Height], mistake: Misreading, drawn: [Height]) -> Bool {
+  forward = if mistake.is_reversed { drawn.reversed() } else { drawn }
+  forward.size == truth.size
+    and every i in 0..truth.size { (forward[i] - truth[i]).abs() <= 10_000 }
+}
+
 // The height is between the two contours beside the rim.
 pub spec fn is_near_rim(height: Int, fold: Fold) -> Bool { (height - fold.rim).abs() < 1000 }
 

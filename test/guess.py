@@ -13,17 +13,11 @@ import sys
 from collections import defaultdict
 from multiprocessing import Pool
 
-from pages import groups, lines, make_pages, pairs, texts
+from pages import groups, make_pages, pairs, read_meters, texts
 
 # Trails and decoys.
 DEFAULT_SIZE = (4, 5)
 OTHER_SIZES = [(2, 1), (2, 3), (3, 4), (5, 7)]
-
-
-def read_meters(chart):
-    [axis], [curve] = groups(chart, "heights"), lines(groups(chart, "curve")[0])
-    (low, high), (bottom, top) = map(int, texts(axis)[:2]), (rule[0][1] for rule in lines(axis)[:2])
-    return [low + (high - low) * (y - bottom) / (top - bottom) for _, y in curve]
 
 
 def turns(meters, rise):

@@ -35,3 +35,10 @@ def transform(node):
 
 def pairs(items):
     return zip(items, items[1:])
+
+
+def read_meters(chart):
+    [axis], [curve] = groups(chart, "heights"), lines(groups(chart, "curve")[0])
+    low, *_, high = map(int, texts(axis))
+    bottom, *_, top = (rule[0][1] for rule in lines(axis))
+    return [low + (high - low) * (y - bottom) / (top - bottom) for _, y in curve]

@@ -8,12 +8,13 @@ import math
 import sys
 from collections import defaultdict
 
-from pages import groups, lines, make_pages, pairs, texts, transform
+from pages import groups, lines, make_pages, pairs, read_meters, texts, transform
 
 INTERVAL = 20
 MIN_GAP = 0.5  # pixels of paper between a contour and another, or a trail's mark
 BEND = 4  # pixels along one contour, within which its ink may overlap
 ROUNDING = 0.01  # how far the SVG's two decimals can move a trail's points
+MAX_STRAY = 100.05  # meters from a decoy to its true walk, with 5 cm for the SVG's two decimals
 
 
 def side(a, b, point):
@@ -157,6 +158,16 @@ def check_answer(answer, route, on_map):
         assert abs(chart_place[0] / curve[-1][0] - walked) < 0.002, "a crossing is out of place"
 
 
+def check_decoys_stay_near(sheet, key):
+    curves = {texts(chart)[0]: read_meters(chart) for chart in groups(sheet, "profile")}
+    truths = {texts(answer)[0]: curves[texts(answer)[1][-1]] for answer in groups(key, "answer")}
+    for decoy in groups(key, "decoy"):
+        letter, caption = texts(decoy)[:2]
+        forward = curves[letter][::-1] if "backward" in caption else curves[letter]
+        stray = max(abs(seen - real) for seen, real in zip(forward, truths[caption.split()[0]]))
+        assert stray <= MAX_STRAY, f"{letter} is {stray:.0f} m from its true walk"
+
+
 def check_puzzle(seed, trail_count, decoy_count):
     sheet, key = make_pages(seed, trail_count, decoy_count)
     for page in (sheet, key):
@@ -198,6 +209,7 @@ def check_puzzle(seed, trail_count, decoy_count):
             assert fold == fold[::-1] and len(set(fold)) == len(fold) / 2, "that's not one landform"
             assert len({forward[i] + truth[i] for i in changed}) == 1, "that's not its mirror image"
     assert not profiles, "the key doesn't explain every decoy"
+    check_decoys_stay_near(sheet, key)
 
 
 seed_count = int(sys.argv[1]) if len(sys.argv) > 1 else 3
