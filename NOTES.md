@@ -13,6 +13,8 @@ None.
 6. The sheet doesn't give the answers away. That's about what a pupil sees at a glance, and not
    what measuring finds.
 7. The same seed and options make the same puzzle, so I can print its key later.
+8. No inverted decoy is more than 100 m from its true walk, with both taken in the same direction.
+   Exactly 100 m is allowed, and a plain reversal isn't limited.
 
 ## Other rules
 - Contours are 20 m apart, and every fifth is heavier. The map has no shading, no closed hollows and

@@ -70,6 +70,10 @@ const min_relief = 200
 // The most steps on each side of a seam that are rounded off.
 const seam_reach = 18
 
+// How far an inverted decoy may be from its true walk: 100 m. The mountains have big ridges and
+// small valleys, so past that, the lower curve would nearly always be the false one.
+const max_stray = 10_000
+
 // Mirrors the fold about its rim, or returns none if that would go outside the range of heights.
 fn invert(heights: [Height], fold: Fold) -> List<Height>? {
   claim if result is some(drawn) {
@@ -220,16 +224,26 @@ pub fn ways_to_invert(fold: Fold) -> List<Misreading> {
   ]
 }
 
+fn strays(truth: [Height], drawn: [Height]) -> Bool {
+  for step, height in truth {
+    if (drawn[step] - height).abs() > max_stray { return true }
+  }
+
+  false
+}
+
 // Returns the profile that a reader who made this mistake would pick, or none if it would be too
-// close to call.
+// close to call, or would stray too far from the true walk.
 pub fn decoy(truth: Profile, mistake: Misreading) -> Profile? {
   claim if result is some(drawn) { is_misread(truth.heights, mistake, drawn.heights) }
+  claim if result is some(drawn) { stays_near(truth.heights, mistake, drawn.heights) }
 
   var heights = truth.heights
   if mistake.inverted is some(fold) {
     heights = try invert(heights, fold)
     if mistake.sharp_seam != :from { round_seam(edit heights, fold.from, fold) }
     if mistake.sharp_seam != :to { round_seam(edit heights, fold.to, fold) }
+    if strays(truth.heights, heights) { return none }
   }
 
   if mistake.is_reversed { heights.reverse() }

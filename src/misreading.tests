@@ -75,3 +75,21 @@ test "no decoy goes below the sea" {
   truth = profile_of([5, 50, 5])
   expect decoy(truth, Misreading { inverted: straight_folds(truth)[0] }) is none
 }
+
+// A turn keeps 4 m from the contours, so 92 m and 108 m are as near to the limit as a decoy gets.
+test "an inverted decoy is kept at 92 m from its true walk, and discarded at 108 m" {
+  (up, depth, is_reversed) = (each(1, -1), each(46, 54), each(false, true))
+  truth = profile_of([95, 90 - depth, 210].map(meters => 300 + up * meters))
+  mistake = Misreading { inverted: straight_folds(truth)[0], is_reversed }
+  expect (decoy(truth, mistake) is none) == (depth == 54)
+}
+
+test "exactly 100 m above or below the true walk is allowed" {
+  up = each(1, -1)
+  expect not strays([20_000, 20_000], [20_000, 20_000 + up * 10_000])
+  expect strays([20_000, 20_000], [20_000, 20_000 + up * 10_001])
+}
+
+test "a plain reversal may be any distance from its true walk" {
+  expect decoy(profile_of([10, 170]), Misreading { is_reversed: true }) == profile_of([170, 10])
+}

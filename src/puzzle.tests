@@ -151,7 +151,7 @@ test "on the map, a valley's contour bends around lower ground, and a ridge's ar
   var rng = random.new(u64(each(0..20))), checked = 0
   ground = mountain.generate(edit rng)
   lines = contours.trace(ground)
-  for _ in 0..100_000 {
+  for _ in 0..routes_to_try {
     trail = try_trail(edit rng, ground, lines) else continue
     for fold in inversions(ground, trail.route, trail.profile)
         .filter_map(mistake => mistake.inverted) {
