@@ -28,11 +28,24 @@ test "a sheet that can't be saved exits with 3" with scenarios {
   })
 }
 
+// Returns the options of the command at the foot of a page.
+fn foot_of(page: Str) -> Text {
+  (_, some(rest)) = page.cut_text(">contours --seed") else panic("the page has a footer")
+  "--seed{rest.cut('<').0}"
+}
+
 test "the command at the foot of a sheet makes it again" with scenarios {
   with_tool(() => {
     sheet = run_command("--trails 2").stdout
-    (_, some(rest)) = sheet.cut_text(">contours --seed") else panic("the sheet has a footer")
-    expect run_command("--seed{rest.cut('<').0}").stdout == sheet
+    expect run_command(foot_of(sheet)).stdout == sheet
+  })
+}
+
+test "a slip in copying the foot doesn't give another puzzle's key" with scenarios {
+  with_tool(() => {
+    slipped = foot_of(run_command("--seed 7").stdout).replace("--decoys 5", "--decoys 6")
+    expect run_command("{slipped} --key key.svg").exit_code == 4
+    expect read_file("key.svg") is none
   })
 }
 
