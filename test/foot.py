@@ -1,0 +1,54 @@
+#!/usr/bin/env python3
+"""Runs the command at a page's foot, as it's printed and with slips in copying it.
+
+Each run has to make that very puzzle, or else refuse and write nothing.
+"""
+import os
+import re
+import subprocess
+import tempfile
+import xml.etree.ElementTree as ElementTree
+from pathlib import Path
+
+from pages import texts
+
+
+def run(options, files):
+    """Returns the exit code, what was printed, and what's left in a folder that had these files."""
+    with tempfile.TemporaryDirectory(dir=".") as folder:
+        for name, contents in files.items():
+            Path(folder, name).write_bytes(contents)
+        command = [os.environ["PROGRAM"], *options.split()]
+        done = subprocess.run(command, cwd=folder, capture_output=True)
+        return done.returncode, done.stdout, {path.name: path.read_bytes() for path in Path(folder).iterdir()}
+
+
+def slips(options):
+    """Yields the options with a digit misread, dropped, doubled or swapped, or a size left out."""
+    for digit in re.finditer(r"\d", options):
+        before, seen, after = options[: digit.start()], digit[0], options[digit.end() :]
+        for written in ((int(seen) + 1) % 10, (int(seen) - 1) % 10, "", seen * 2):
+            yield f"{before}{written}{after}"
+        if after[:1].isdigit():
+            yield before + after[0] + seen + after[1:]
+    for name in ("seed", "trails", "decoys"):
+        yield re.sub(rf"--{name} \d+", "", options)
+
+
+def check_foot(options):
+    _, _, pages = run(f"{options} --out sheet.svg --key key.svg", {})
+    [foot] = {texts(ElementTree.fromstring(page))[-1] for page in pages.values()}
+    foot = foot.removeprefix("contours ")
+    for outputs, earlier in [
+        ("--key key.svg", {}),
+        ("--out sheet.svg --key key.svg", {"sheet.svg": b"my old sheet", "key.svg": b"my old key"}),
+    ]:
+        wanted = run(f"{options} {outputs}", earlier)
+        assert wanted[0] == 0 and run(f"{foot} {outputs}", earlier) == wanted, f"{foot} isn't its page's"
+        for slip in slips(foot):
+            outcome = run(f"{slip} {outputs}", earlier)
+            assert outcome in (wanted, (2, b"", earlier), (4, b"", earlier)), f"{slip} makes another puzzle"
+
+
+check_foot("--seed 7")
+check_foot("--seed 120 --trails 2 --decoys 1")
