@@ -1,5 +1,6 @@
 // Searches for a mountain and trails that make a fair puzzle.
 import random { Rng }
+import ./check_code { CheckCode }
 import ./contours { Contour, are_traced, never_cross_or_touch, skip_no_level }
 import ./dealing { Hand }
 import ./ink
@@ -48,6 +49,14 @@ pub type Puzzle {
       }
     }
   }
+
+pub fn Puzzle.code(self) -> CheckCode {
+  check_code.of(
+    @contours,
+    @lineup.trails.map(trail => trail.route),
+    @lineup.choices.map(choice => choice.profile),
+  )
+}
 
 pub type NoPuzzle { seed: u64 }
 

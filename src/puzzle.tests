@@ -91,6 +91,18 @@ test "no decoy plunges far below its true walk" {
   }
 }
 
+test "a puzzle's code follows its profiles' letters, and not its seed or its labels" {
+  made = make(Order { seed: 1, trails: 2, decoys: 4 })
+  var relettered = made.lineup, rng = random.new(1)
+  relettered.shuffle(edit rng)
+  expect Puzzle { ..made, lineup: relettered }.code() != made.code()
+  expect Puzzle {
+    ..made,
+    order: Order { ..made.order, seed: 2 },
+    labels: made.labels.reversed(),
+  }.code() == made.code()
+}
+
 test "a mountain whose summit loops touch on the page is passed over" {
   var rng = random.new(1024)
   touching = contours.trace(mountain.generate(edit rng))
