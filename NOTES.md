@@ -15,6 +15,7 @@ None.
 7. The same seed and options make the same puzzle, so I can print its key later.
 8. No inverted decoy is more than 100 m from its true walk, with both taken in the same direction.
    Exactly 100 m is allowed, and a plain reversal isn't limited.
+9. The command at a page's foot makes that very puzzle, or refuses and writes nothing.
 
 ## Other rules
 - Contours are 20 m apart, and every fifth is heavier. The map has no shading, no closed hollows and
@@ -38,5 +39,9 @@ None.
   comparing the three doesn't reveal the true one.
 - Changing `--trails` or `--decoys` may change the map too. A seed is only promised to repeat with
   the same version of the program.
+- The check code covers each contour's height and points, the trails in their order, and each
+  profile's heights and letter. Places count to a hundredth of a pixel, and heights to a centimeter.
+  The seed doesn't count. Nor do the trails' names and colors, or where the labels sit.
+- With `--check`, a seed that gives no fair puzzle still exits with 1, and writes nothing.
 - The key is saved before the sheet, and no sheet is written if that fails. Both replace an existing
   file, and they can't go to the same file or pipe, even by a link or by redirecting the output.

@@ -131,5 +131,5 @@ pub fn draw(puzzle: Puzzle) -> Text {
 
   (decoys, bottom) = decoy_notes.draw(puzzle.lineup, grid.bottom(puzzle.lineup.trails.size))
   parts.push(decoys)
-  svg.page(title, parts, bottom, footer: puzzle.order.command())
+  svg.page(title, parts, bottom, footer: puzzle.command())
 }

@@ -1,6 +1,7 @@
 import cli
 import file_details
 import io
+import ./check_code { CheckCode }
 import ./key
 import ./puzzle { DecoyCount, Order, Puzzle, TrailCount }
 import ./sheet
@@ -10,17 +11,31 @@ data Options {
   seed: u64?,              // which puzzle to make, or a new one if it's left out
   trails: TrailCount = 4,  // how many trails to lay
   decoys: DecoyCount?,     // how many false profiles to add, or else one more than the trails
+  check: CheckCode?,       // the code at a page's foot, so that any other puzzle is refused
   out: cli.File?,          // save the sheet here instead of printing it
   key: cli.File?,          // save the answer key here
-} where (decoys else 0) <= 2 * trails, "--decoys can be at most twice --trails"
+}
+  where (decoys else 0) <= 2 * trails, "--decoys can be at most twice --trails",
+    check is none or seed is not none, "--check needs --seed"
 
 Options is cli.Cli {
   seed as "-s --seed N",
   trails as "-t --trails N",
   decoys as "-d --decoys N",
+  check as "--check CODE",
   out as "-o --out FILE",
   key as "-k --key FILE"
 }
+
+// With --check, the only puzzle that's ever written is one that has that code.
+claim before write(made, _) {
+  any cli.read<Options>(_, _, _, _, _) returned options {
+    options.check is none or options.check == made.code()
+  }
+}
+
+claim never uses files except [write, files.read]
+claim never uses Stdout except [write, cli.read, cli.report]
 
 // A seed that the program picks is short enough to copy from a printed sheet.
 const picked_seeds = 1_000_000
@@ -56,6 +71,13 @@ fn main() -> u8 {
   }
 
   made = puzzle.make(order) catch e { return io.report(1, "contours: {e}") }
+  if options.check is some(code) and code != made.code() {
+    return io.report(
+      4,
+      "contours: this is not the same puzzle. Compare the command with your sheet, or use the version of contours that made it",
+    )
+  }
+
   write(made, options) catch e { return io.report(3, "contours: {e}") }
   0
 }

@@ -1,5 +1,5 @@
 // These tests run the real main on a simulated machine.
-import server/scenarios { CommandResult, read_file, run_command }
+import server/scenarios { CommandResult, read_file, run_command, write_file }
 
 fn with_tool(scene: fn()) { scenarios.run(main, autostart: false, files: [], scene) }
 
@@ -15,8 +15,18 @@ test "a seed always makes the same sheet, whether it's printed or saved" with sc
 
 test "a wrong option exits with 2" with scenarios {
   with_tool(() => {
-    refused =
-      run_command(each("--seed -1", "--seed x", "--color", "-t 1", "-t 6", "-d -1", "-t 2 -d 5"))
+    refused = run_command(
+      each(
+        "--seed -1",
+        "--seed x",
+        "--color",
+        "-s 7 -c 048213",
+        "-t 1",
+        "-t 6",
+        "-d -1",
+        "-t 2 -d 5",
+      )
+    )
     expect refused.exit_code == 2 and refused.stdout == ""
   })
 }
@@ -46,6 +56,63 @@ test "a slip in copying the foot doesn't give another puzzle's key" with scenari
     slipped = foot_of(run_command("--seed 7").stdout).replace("--decoys 5", "--decoys 6")
     expect run_command("{slipped} --key key.svg").exit_code == 4
     expect read_file("key.svg") is none
+  })
+}
+
+test "both pages end with one code, and a run with it does what a run without it does"
+    with scenarios {
+  with_tool(() => {
+    plain = run_command("--seed {each(2, 7)} --key key.svg")
+    foot = foot_of(plain.stdout)
+    expect foot.cut_text(" --trails 4 --decoys 5 --check ").1 is some(code)
+      and CheckCode.of(code) is not none
+    expect run_command("{foot} --key checked.svg") == plain
+    expect read_file("checked.svg") == read_file("key.svg")
+    expect read_file("key.svg") is some(saved) and foot_of(saved) == foot
+  })
+}
+
+test "another code exits with 4, and doesn't give the right one" with scenarios {
+  with_tool(() => {
+    refused = run_command("--seed 7 --trails 4 --decoys 5 --check 000000")
+    expect refused.exit_code == 4 and refused.stdout == ""
+    for words in ["not the same puzzle", "Compare the command with your sheet", "use the version"] {
+      expect refused.stderr.contains(words)
+    }
+
+    expect not refused.stderr.contains(foot_of(run_command("--seed 7").stdout).last_bytes(6))
+  })
+}
+
+test "another code leaves an earlier sheet and key as they were" with scenarios {
+  with_tool(() => {
+    write_file("sheet.svg", "my old sheet\n")
+    write_file("key.svg", "my old key\n")
+    refused =
+      run_command("--seed 7 --trails 2 --decoys 0 --check 999999 --out sheet.svg --key key.svg")
+    expect refused.exit_code == 4 and refused.stdout == ""
+    expect refused.stderr.contains("not the same puzzle")
+    expect read_file("sheet.svg") == "my old sheet\n" and read_file("key.svg") == "my old key\n"
+  })
+}
+
+test "a code that isn't six digits, or that has no seed, is a wrong option" with scenarios {
+  with_tool(() => {
+    refused = run_command(
+      each(
+        "--seed 7 --check 48213",
+        "--seed 7 --check +48213",
+        "--seed 7 --check -48213",
+        "--seed 7 --check 0048213",
+        "--seed 7 --check 04821x",
+        "--seed 7 --check ٤٨٢",
+        "--seed 7 --check=",
+        "--seed 7 --check",
+        "--check 048213",
+      )
+    )
+    expect refused.exit_code == 2 and refused.stdout == ""
+    expect refused.stderr.lines()[0].contains("--check")
   })
 }
 

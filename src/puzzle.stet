@@ -19,11 +19,6 @@ pub type DecoyCount = Int where 0 <= it <= 10
 
 pub data Order { seed: u64, trails: TrailCount, decoys: DecoyCount } where decoys <= 2 * trails
 
-// The command that makes this puzzle again.
-pub fn Order.command(self) -> Text {
-  "contours --seed {@seed} --trails {@trails} --decoys {@decoys}"
-}
-
 pub type Puzzle {
   pub readonly order: Order,
   pub readonly ground: Terrain,
@@ -56,6 +51,12 @@ pub fn Puzzle.code(self) -> CheckCode {
     @lineup.trails.map(trail => trail.route),
     @lineup.choices.map(choice => choice.profile),
   )
+}
+
+// The command that makes this very puzzle again, or else refuses.
+pub fn Puzzle.command(self) -> Text {
+  Order { seed, trails, decoys } = @order
+  "contours --seed {seed} --trails {trails} --decoys {decoys} --check {@code()}"
 }
 
 pub type NoPuzzle { seed: u64 }

@@ -89,5 +89,5 @@ pub fn draw(puzzle: Puzzle) -> Text {
     parts.push(lettered_chart(choice.profile, i, span, grid.corner(i), grid.cell_width()))
   }
 
-  svg.page(title, parts, grid.bottom(choices.size), footer: puzzle.order.command())
+  svg.page(title, parts, grid.bottom(choices.size), footer: puzzle.command())
 }
