@@ -12,7 +12,8 @@ None.
 5. The key links every crossing on the map to the same crossing on the right profile.
 6. The sheet doesn't give the answers away. That's about what a pupil sees at a glance, and not
    what measuring finds.
-7. The same seed and options make the same puzzle, so I can print its key later.
+7. The same seed and options make the same puzzle, so I can print its key later. No change to the
+   program may alter a seed's puzzle or its check code, unless a ticket asks for that.
 8. No inverted decoy is more than 100 m from its true walk, with both taken in the same direction.
    Exactly 100 m is allowed, and a plain reversal isn't limited.
 9. The command at a page's foot makes that very puzzle, or refuses and writes nothing.
@@ -37,8 +38,7 @@ None.
 - A decoy has as many tops and dips as its true profile, and as many of them are pointed.
 - When a trail has two decoys, the reversed one is made from the other decoy half the time, so that
   comparing the three doesn't reveal the true one.
-- Changing `--trails` or `--decoys` may change the map too. A seed is only promised to repeat with
-  the same version of the program.
+- Changing `--trails` or `--decoys` may change the map too.
 - The check code covers each contour's height and points, the trails in their order, and each
   profile's heights and letter. Places count to a hundredth of a pixel, and heights to a centimeter.
   The seed doesn't count. Nor do the trails' names and colors, or where the labels sit.

@@ -72,6 +72,34 @@ test "both pages end with one code, and a run with it does what a run without it
   })
 }
 
+// Sheets may have been printed with these commands. Only a ticket that asks for new puzzles may
+// change them. test/seeds.py tries many more.
+test "a printed sheet's command still gives its answers" with scenarios {
+  with_tool(() => {
+    (foot, answers) = each(
+      ("--seed 1 --trails 2 --decoys 0 --check 757882", "Fox B, Hare A"),
+      ("--seed 3 --trails 2 --decoys 1 --check 837754", "Fox B, Hare C"),
+      ("--seed 2 --trails 4 --decoys 5 --check 922280", "Fox E, Hare F, Ibex H, Lynx A"),
+      ("--seed 7 --trails 4 --decoys 5 --check 227490", "Fox B, Hare C, Ibex E, Lynx D"),
+      ("--seed 1 --trails 5 --decoys 10 --check 855582", "Fox M, Hare A, Ibex D, Lynx H, Owl I"),
+    )
+    expect run_command("{foot} --out sheet.svg --key key.svg") == CommandResult {}
+    expect read_file("key.svg") is some(saved) and answers_in(saved) == answers
+  })
+}
+
+// Returns each trail's name and letter, as a key gives them.
+fn answers_in(page: Str) -> Text {
+  words = page.split_text("</text>").filter_map(part => part.cut_last('>').1)
+  var answers = List<Text>()
+  for i in 1..words.size {
+    letter = words[i].strip_prefix("is profile ") else continue
+    answers.push("{words[i - 1]} {letter}")
+  }
+
+  answers.join(", ")
+}
+
 test "another code exits with 4, and doesn't give the right one" with scenarios {
   with_tool(() => {
     refused = run_command("--seed 7 --trails 4 --decoys 5 --check 000000")
