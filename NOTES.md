@@ -13,14 +13,24 @@ None.
 6. The sheet doesn't give the answers away. That's about what a pupil sees at a glance, and not
    what measuring finds.
 7. The same seed and options make the same puzzle, so I can print its key later. No change to the
-   program may alter a seed's puzzle or its check code, unless a ticket asks for that.
+   program may alter a seed's puzzle or its check code, at any difficulty, unless a ticket asks for
+   that.
 8. No inverted decoy is more than 100 m from its true walk, with both taken in the same direction.
    Exactly 100 m is allowed, and a plain reversal isn't limited.
 9. The command at a page's foot makes that very puzzle, or refuses and writes nothing.
+10. On a hard sheet, each trail matches exactly one profile by its ups and downs alone, and never by
+    its ends alone. No two profiles cross the same contours once one is raised or lowered by any
+    number of intervals, and nothing about a profile shows how high it lies.
+11. An easy sheet has the normal sheet's puzzle, answers and check code, and its help doesn't tell a
+    true profile from a false one.
 
 ## Other rules
-- Contours are 20 m apart, and every fifth is heavier. The map has no shading, no closed hollows and
-  no loops too small to make out.
+- Contours are 20 m apart, and every fifth is heavier, except on a hard sheet's profiles. The map has
+  no closed hollows and no loops too small to make out.
+- Only an easy sheet has tints and dots. Each band between contours has one flat tint, even under a
+  label. The tints run from the map's lowest band to its highest, so two maps' tints don't compare.
+  Its contours and labels are a darker brown, to stand out from the darkest tint.
+- An easy sheet has a solid black dot at every crossing, on the map and on every profile.
 - At least half a pixel (0.13 mm) of paper shows between two contours, and between two parts of one
   that are more than 4 pixels apart along it. Nearer parts are a bend, whose ink may overlap.
   As much shows between a contour and the mark at a trail's start or finish.
@@ -35,13 +45,21 @@ None.
 - Mistaking a ridge for a valley counts, as well as a valley for a ridge, and the key says which.
 - Each trail gets one decoy before any gets a second. If there are any, at least one inverts a
   landform. A coin picks a valley or a ridge for the first, and after that the two take turns.
+- On a hard sheet, every trail's first decoy is inverted and not reversed, and has the trail's first
+  and last crossing. Any second one is reversed.
+- A seed's hard puzzle has a mountain of its own, so its normal sheet and key are no help with it.
 - A decoy has as many tops and dips as its true profile, and as many of them are pointed.
 - When a trail has two decoys, the reversed one is made from the other decoy half the time, so that
   comparing the three doesn't reveal the true one.
+- Every key shades the stretch of a trail that its decoys invert, from one end of the mirrored part
+  to the other, and writes above it what's really there. No sheet does.
+- An easy or hard page has its difficulty after its title, and in its foot just before the code. An
+  easy key is otherwise the normal key.
 - Changing `--trails` or `--decoys` may change the map too.
 - The check code covers each contour's height and points, the trails in their order, and each
   profile's heights and letter. Places count to a hundredth of a pixel, and heights to a centimeter.
-  The seed doesn't count. Nor do the trails' names and colors, or where the labels sit.
+  The seed and the difficulty don't count. Nor do the trails' names and colors, or where the labels
+  sit.
 - With `--check`, a seed that gives no fair puzzle still exits with 1, and writes nothing.
 - The key is saved before the sheet, and no sheet is written if that fails. Both replace an existing
   file, and they can't go to the same file or pipe, even by a link or by redirecting the output.
