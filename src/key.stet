@@ -6,6 +6,7 @@ import ./chart { Chart, axis_width }
 import ./decoy_notes
 import ./lineup
 import ./map_art
+import ./misreading { Fold }
 import ./puzzle { Puzzle }
 import ./route { Route }
 import ./svg { Font, number }
@@ -21,6 +22,12 @@ const strip_height = 116.0
 const chart_top = 184.0
 const chart_height = 108.0
 const panel_height = 320.0
+
+// The band along an inverted stretch, the tag that names its landform, and the room between that
+// tag and the middle of the trail.
+const band_width = 9.0
+const tag_size = vec2(34.0, 11.0)
+const tag_room = 5.5
 
 // How a strip shows the map: it's turned until `forward` points right, and `focus` is at `middle`.
 data View { focus: Place, forward: Place, scale: F64, middle: Place }
@@ -66,6 +73,38 @@ fn strip(route: Route, view: View, size: Place, color: Str) -> Html {
     """
 }
 
+// Returns the middle of the tag that names this fold. It goes above the trail, since the links go
+// down from there, and as near to the fold's turn as it can.
+fn tag_place(route: Route, fold: Fold, view: View, size: Place) -> Place {
+  walk = List.filled_by(route.length() + 1, step => view.place(route.place_at(step)))
+  reach = tag_size / 2.0 + tag_room
+  spots = walk[fold.from..=fold.to].map(place => {
+    x = place.x.clamp(reach.x, size.x - reach.x)
+    top = walk.filter(below => (below.x - x).abs() <= reach.x).map(below => below.y).min()
+      else panic("the tag is over the trail")
+    vec2(x, top - reach.y)
+  })
+
+  spots.min_by(spot => (spot.y < tag_size.y / 2.0, (spot - walk[fold.turn]).length()))
+    else panic("a fold has a turn")
+}
+
+// Shades the stretch that a trail's decoys invert, and says what's really there. The contours show
+// through the band.
+fn fold_mark(route: Route, fold: Fold, view: View, size: Place, color: Str) -> Html {
+  stretch = route.stretch(fold.from, fold.to).map(place => view.place(place))
+  middle = tag_place(route, fold, view, size)
+  corner = middle - tag_size / 2.0
+  font = Font { size: 9.0, color, is_bold: true, anchor: :middle }
+  """
+    <g class="fold">
+    <g stroke-opacity="0.3" stroke-linecap="butt">{svg.line(stretch, color, band_width)}</g>
+    <rect x="{number(corner.x)}" y="{number(corner.y)}" width="{number(tag_size.x)}" height="{number(tag_size.y)}" rx="2" fill="#fff" stroke="{color}" stroke-width="0.5"/>
+    {svg.text(middle + vec2(0.0, 2.6), fold.landform.name, font)}</g>
+
+    """
+}
+
 // Joins a crossing on the strip to its place on the chart, and writes its height on the way.
 fn link(on_strip: Place, on_chart: Place, meters: Int, color: Str) -> Html {
   below_strip = strip_top + strip_height
@@ -98,13 +137,18 @@ fn panel(puzzle: Puzzle, index: Size, span: Int, at: Place, width: F64) -> Html 
   chart_corner = vec2(0.0, chart_top)
   view = View.of(trail.route, strip_size)
   plot = Chart.around(profile.bounds(), span, vec2(strip_size.x, chart_height))
+  var piece: List<Html> = [strip(trail.route, view, strip_size, blaze.color)]
+  if puzzle.lineup.inverted_fold(index) is some(fold) {
+    piece.push(fold_mark(trail.route, fold, view, strip_size, blaze.color))
+  }
+
   var parts: List<Html> = [
     map_art.name_tag(vec2(17.0, 8.0), blaze),
     svg.text(vec2(40.0, 12.5), "is profile {lineup.letter(answer)}", Font {
       size: 13.0,
       is_bold: true,
     }),
-    svg.group("piece", strip_corner, [strip(trail.route, view, strip_size, blaze.color)]),
+    svg.group("piece", strip_corner, piece),
     svg.group("profile", chart_corner, [plot.draw(profile)]),
   ]
   for i, crossing in trail.crossings {

@@ -1,7 +1,7 @@
 // The trails and the profiles that are offered for them. Nothing gets in that would leave a trail
 // with two answers.
 import random { Rng }
-import ./misreading { Misreading, is_landform, is_misread, stays_near }
+import ./misreading { Fold, Misreading, is_landform, is_misread, stays_near }
 import ./profile { Profile }
 import ./trail { Trail }
 
@@ -103,6 +103,15 @@ pub fn Lineup.answer(self, trail: Size) -> Size {
 
   @choices.find_where(choice => choice.profile.levels == @trails[trail].profile.levels)
     else panic("every trail has its profile")
+}
+
+// Returns the stretch of the trail that its decoys invert. If two do, they share it.
+pub fn Lineup.inverted_fold(self, trail: Size) -> Fold? {
+  for choice in @choices {
+    if choice.trail == trail and choice.mistake?.inverted is some(fold) { return fold }
+  }
+
+  none
 }
 
 // Profiles are lettered from A.

@@ -53,6 +53,12 @@ pub fn Route.place_at(self, distance: Int) -> Place {
   from.place.mix(to.place, F64(distance - from.distance) / F64(to.distance - from.distance))
 }
 
+// Returns the line that the route follows between two distances along it.
+pub fn Route.stretch(self, from: Int, to: Int) -> List<Place> {
+  bends = @waypoints.filter(waypoint => from < waypoint.distance < to)
+  [@place_at(from)].list() + bends.map(bend => bend.place) + [@place_at(to)]
+}
+
 // The middle of the trail's name, which is written behind its start.
 pub fn Route.name_place(self) -> Place { @start() - @setting_off() * vec2(29.0, 21.0) }
 

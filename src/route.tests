@@ -28,3 +28,9 @@ test "a route's name needs room too" {
   expect route_through([(180, 50), (100, 50)]).stays_clear_of(north_south)
   expect not route_through([(100, 50), (180, 50)]).stays_clear_of(north_south)
 }
+
+test "a stretch keeps the bends between its ends" {
+  course = route_through([(0, 0), (10, 0), (10, 10), (20, 10)])
+  expect course.stretch(5, 25) == route_through([(5, 0), (10, 0), (10, 10), (15, 10)]).places()
+  expect course.stretch(10, 15) == route_through([(10, 0), (10, 5)]).places()
+}

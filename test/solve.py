@@ -140,22 +140,56 @@ def fraction_along(route, place):
     return (sum(lengths[:leg]) + math.dist(route[leg], place)) / sum(lengths)
 
 
+def on_strip(strip, place):
+    """Returns where a place on the map is in the key's strip of it."""
+    left, top, degrees, scale, x, y = transform(strip)
+    turn = complex(math.cos(math.radians(degrees)), math.sin(math.radians(degrees))) * scale
+    moved = (complex(*place) + complex(x, y)) * turn + complex(left, top)
+    return moved.real, moved.imag
+
+
 def check_answer(answer, route, on_map):
     """Checks that a panel of the key links each of these crossings to its profile."""
     [piece], [strip], [chart] = (groups(answer, role) for role in ("piece", "strip", "profile"))
     assert lines(strip) == [route]
-    left, top, degrees, scale, x, y = transform(strip)
-    turn = complex(math.cos(math.radians(degrees)), math.sin(math.radians(degrees))) * scale
     on_chart, links = read_chart(chart), groups(answer, "link")
     assert heights_of(on_chart) == heights_of(on_map) == [int(texts(link)[0]) for link in links]
     [curve] = lines(groups(chart, "curve")[0])
     for link, (_, map_place), (_, chart_place) in zip(links, on_map, on_chart):
         [path] = lines(link)
-        start = (complex(*map_place) + complex(x, y)) * turn + complex(left, top)
+        start = complex(*on_strip(strip, map_place))
         assert abs(complex(*path[0]) - start - complex(*transform(piece))) < 0.2
         assert abs(complex(*path[-1]) - complex(*chart_place) - complex(*transform(chart))) < 0.5
         walked = fraction_along(route, map_place)
         assert abs(chart_place[0] / curve[-1][0] - walked) < 0.002, "a crossing is out of place"
+
+
+def check_fold_mark(answer, notes):
+    """Checks that a panel of the key marks what these decoys of its trail invert, and nothing else."""
+    inverted, marks = [note for note in notes if " read as " in texts(note)[1]], groups(answer, "fold")
+    assert len(marks) == min(len(inverted), 1)
+    [strip], truth = groups(answer, "strip"), read_meters(groups(answer, "profile")[0])
+    route = [on_strip(strip, place) for place in lines(strip)[0]]
+    for mark, note in itertools.product(marks, inverted):
+        [band], [landform], caption = lines(mark), texts(mark), texts(note)[1]
+        assert f"a {landform} read as" in caption
+        assert all(min(distance(*leg, point) for leg in pairs(route)) < 0.2 for point in band)
+
+        # The band's ends are at the height that the decoy is mirrored across, and it's true beyond them.
+        first, last = (round(fraction_along(route, band[end]) * (len(truth) - 1)) for end in (0, -1))
+        drawn = read_meters(note)[:: -1 if "backward" in caption else 1]
+        turn = max(range(len(truth)), key=lambda step: abs(drawn[step] - truth[step]))
+        rim, up = (drawn[turn] + truth[turn]) / 2, 1 if landform == "valley" else -1
+        assert first < turn < last and all(up * (rim - height) > -0.1 for height in truth[first + 1 : last])
+        assert all(up * (rim - truth[end]) < 0.1 for end in (first, last)), "the band stops short"
+        length = sum(itertools.starmap(math.dist, pairs(band))) / transform(strip)[3]
+        assert abs(length - (last - first)) < 0.5, "the band leaves the trail"
+
+        left, top, width, height = (float(mark.find("{*}rect").get(name)) for name in ("x", "y", "width", "height"))
+        assert min(distance(a, b, (left + width / 2, top + height / 2)) for a, b in pairs(band)) < 40
+        for link in groups(answer, "link"):
+            x, y = (at - shift for at, shift in zip(lines(link)[0][0], transform(groups(answer, "piece")[0])))
+            assert not left - 4 < x < left + width + 4 or y > top + height + 4, "a tag hides a crossing or its link"
 
 
 def check_decoys_stay_near(sheet, key):
@@ -174,6 +208,7 @@ def check_puzzle(seed, trail_count, decoy_count):
         paper = f"@page {{ size: {page.get('width')} {page.get('height')}; margin: 0 }}"
         assert page.findtext("{*}style") == paper, "a browser would split this page"
 
+    assert not groups(sheet, "fold") and not {"valley", "ridge"} & set(texts(sheet))
     contours = lines(groups(sheet, "contours")[0])
     assert lines(groups(key, "contours")[0]) == contours
     # A mitered corner or a square end would reach farther than half a line's width.
@@ -193,6 +228,7 @@ def check_puzzle(seed, trail_count, decoy_count):
         [letter] = [letter for letter, crossed in profiles.items() if crossed == heights_of(on_map)]
         assert texts(answer)[:2] == [name, f"is profile {letter}"]
         check_answer(answer, route, on_map)
+        check_fold_mark(answer, [note for note in groups(key, "decoy") if texts(note)[1].split()[0] == name])
         walks[name] = profiles.pop(letter)
 
     for decoy in groups(key, "decoy"):
