@@ -2,19 +2,33 @@
 // with two answers.
 import random { Rng }
 import ./misreading { Fold, Misreading, is_landform, is_misread, stays_near }
-import ./profile { Profile }
+import ./profile { Profile, ups_and_downs }
 import ./trail { Trail }
 
 // A profile on the sheet. `trail` is the position of the trail that it was made from, and it's a
 // decoy if it has a mistake.
 pub data Choice { profile: Profile, trail: Size, mistake: Misreading? }
 
-pub type Lineup { pub readonly trails: List<Trail> = [], pub readonly choices: List<Choice> = [] }
+pub type Lineup {
+  pub readonly has_heights: Bool,  // whether the reader will see how high each profile lies
+  pub readonly trails: List<Trail> = [],
+  pub readonly choices: List<Choice> = [],
+}
   // Each trail matches exactly one profile.
   claim every trail in @trails { @choices.count(choice => matches(trail, choice)) == 1 }
   // No two profiles cross the same contours.
   claim every choice in @choices {
     @choices.count(other => other.profile.levels == choice.profile.levels) == 1
+  }
+  // With no heights, each trail matches exactly one profile by its ups and downs alone.
+  claim @has_heights or every trail in @trails {
+    @choices.count(choice => matches_in_shape(trail, choice)) == 1
+  }
+  // With no heights, no two profiles cross the same contours once one is raised or lowered.
+  claim @has_heights or every choice in @choices {
+    @choices.count(
+      other => ups_and_downs(other.profile.levels) == ups_and_downs(choice.profile.levels)
+    ) == 1
   }
   // A profile only matches a trail if it's the true one, made from that trail.
   claim every choice in @choices {
@@ -41,11 +55,17 @@ pub type Lineup { pub readonly trails: List<Trail> = [], pub readonly choices: L
       }
   }
 
-pub fn Lineup.new() -> Lineup { Lineup {} }
+pub fn Lineup.new(has_heights: Bool = true) -> Lineup { Lineup { has_heights } }
 
 // The contours that cross the trail on the map are the ones that the profile crosses, in order.
 pub spec fn matches(trail: Trail, choice: Choice) -> Bool {
   trail.crossings.map(crossing => crossing.level) == choice.profile.levels
+}
+
+// The profile would match the trail if it were raised or lowered.
+pub spec fn matches_in_shape(trail: Trail, choice: Choice) -> Bool {
+  ups_and_downs(trail.crossings.map(crossing => crossing.level))
+    == ups_and_downs(choice.profile.levels)
 }
 
 pub spec fn is_made_from(truth: Profile, choice: Choice) -> Bool {
@@ -60,12 +80,23 @@ pub spec fn is_made_from(truth: Profile, choice: Choice) -> Bool {
 
 // Whether a reader could tell this profile from all of those here by its crossings alone.
 pub fn Lineup.can_tell_apart(self, profile: Profile) -> Bool {
-  @choices.all(choice => choice.profile.levels != profile.levels)
+  if @has_heights {
+    @choices.all(choice => choice.profile.levels != profile.levels)
+  } else {
+    @choices.all(choice => not choice.profile.has_shape_of(profile))
+  }
 }
 
 // Adds a trail and its true profile, or returns false if that could be taken for another.
 pub fn Lineup.add_trail(edit self, take trail: Trail) -> Bool {
-  claim result == every choice in old @choices { not matches(old trail, choice) }
+  claim result == every choice in old @choices {
+    not (if @has_heights {
+      matches(old trail, choice)
+    } else {
+      matches_in_shape(old trail, choice)
+    })
+  }
+
   claim identical(@trails, if result { old @trails + [old trail] } else { old @trails })
 
   if not @can_tell_apart(trail.profile) { return false }

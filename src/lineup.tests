@@ -25,6 +25,21 @@ test "a second trail with the same crossings is refused" {
   expect lineup.add_trail(across_ridge(125, 55))
 }
 
+test "with no heights, a trail is refused if it's another one raised" {
+  has_heights = each(true, false)
+  var lineup = Lineup.new(has_heights)
+  expect lineup.add_trail(across_ridge(15, 65))
+  expect lineup.add_trail(across_ridge(35, 85)) == has_heights
+  expect lineup.add_trail(across_ridge(15, 85))
+}
+
+test "with no heights, a decoy is discarded if it's another profile raised" {
+  has_heights = each(true, false)
+  var lineup = Lineup.new(has_heights)
+  expect lineup.add_trail(across_ridge(15, 65)) and lineup.add_trail(across_ridge(115, 165))
+  expect lineup.add_decoy(0, backward) == has_heights
+}
+
 test "a reversed decoy is discarded if the walk crosses the same contours both ways" {
   var lineup = lineup_of(55, 144)
   expect not lineup.add_decoy(0, backward)

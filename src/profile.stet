@@ -43,6 +43,17 @@ pub spec fn levels_in_step(from: Level, to: Level) -> [Level] {
   if from <= to { range_list(from + 1, to + 1) } else { range_list(to + 1, from + 1).reversed() }
 }
 
+// All that's left of a walk's crossings when its heights aren't shown: how far each is above the
+// first.
+pub spec fn ups_and_downs(levels: [Level]) -> [Int] {
+  first = levels.first() else return []
+  levels.map(level => level - first)
+}
+
+pub proof fn raising_keeps_ups_and_downs(levels: [Level], intervals: Int) {
+  claim ups_and_downs(levels.map(level => level + intervals)) == ups_and_downs(levels)
+}
+
 // Whether a walk of `length` steps ends, turns or goes level at this step, too near a contour.
 pub fn is_close_call(step: Int, length: Int, height_at: fn(Int) -> Height) -> Bool {
   height = height_at(step)
@@ -92,4 +103,17 @@ pub fn Profile.bounds(self) -> (Level, Level) {
 // Whether the two have as many tops and dips, so that counting them can't show which is true.
 pub fn Profile.looks_like(self, other: Profile) -> Bool {
   Outline.of(@heights) == Outline.of(other.heights)
+}
+
+// Whether the two cross the same contours in the same order, once one is raised or lowered by any
+// number of intervals.
+pub fn Profile.has_shape_of(self, other: Profile) -> Bool {
+  claim result == (ups_and_downs(@levels) == ups_and_downs(other.levels))
+
+  if @levels.size != other.levels.size { return false }
+  for i, level in @levels {
+    if level - other.levels[i] != @levels[0] - other.levels[0] { return false }
+  }
+
+  true
 }

@@ -44,3 +44,11 @@ test "reading a profile almost 4 m too high or too low gives the same crossings"
 
   expect seen == profile.levels
 }
+
+test "a walk keeps its shape when it's raised or lowered by whole intervals" {
+  rise = 20 * each(-5, 0, 1, 9)
+  raised = profile_of([110, 150, 130].map(meters => meters + rise))
+  expect raised.has_shape_of(profile_of([108, 155, 125]))
+  expect not raised.has_shape_of(profile_of([130, 150, 110]))
+  expect not raised.has_shape_of(profile_of([110, 150, 110]))
+}

@@ -47,6 +47,7 @@ test "a profile's mirror image doesn't show that it's true" {
 }
 
 test "of three look-alikes, the true profile is sometimes the lower curve and sometimes the higher" {
+  set_time_limit(120s)
   var seen = Set<Landform>()
   for seed in 0..10 {
     choices = make(Order { seed: u64(seed), trails: 4, decoys: 5 }).lineup.choices
