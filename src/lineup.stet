@@ -68,6 +68,18 @@ pub spec fn matches_in_shape(trail: Trail, choice: Choice) -> Bool {
     == ups_and_downs(choice.profile.levels)
 }
 
+// This decoy of the trail has a landform inverted, isn't reversed, and has the same first and last
+// crossing as the trail has on the map.
+pub spec fn is_same_ended_decoy(trails: [Trail], trail: Int, choice: Choice) -> Bool {
+  0 <= trail < trails.size
+    and choice.trail == trail
+    and choice.mistake is some(mistake)
+    and mistake.inverted is not none
+    and not mistake.is_reversed
+    and choice.profile.levels.first() == trails[trail].crossings.first()?.level
+    and choice.profile.levels.last() == trails[trail].crossings.last()?.level
+}
+
 pub spec fn is_made_from(truth: Profile, choice: Choice) -> Bool {
   mistake = choice.mistake else return choice.profile == truth
   is_misread(truth.heights, mistake, choice.profile.heights)
@@ -134,6 +146,29 @@ pub fn Lineup.answer(self, trail: Size) -> Size {
 
   @choices.find_where(choice => choice.profile.levels == @trails[trail].profile.levels)
     else panic("every trail has its profile")
+}
+
+// Whether each trail has a decoy that's inverted, isn't reversed, and begins and ends as it does.
+pub fn Lineup.has_same_ended_decoys(self) -> Bool {
+  claim if result {
+    every trail in 0..@trails.size {
+      any choice in @choices { is_same_ended_decoy(@trails, trail, choice) }
+    }
+  }
+
+  for index, trail in @trails {
+    has_one = @choices.any(choice => {
+      choice.trail == index
+        and choice.mistake is some(mistake)
+        and mistake.inverted is not none
+        and not mistake.is_reversed
+        and choice.profile.has_ends_of(trail.profile)
+    })
+
+    if not has_one { return false }
+  }
+
+  true
 }
 
 // Returns the stretch of the trail that its decoys invert. If two do, they share it.

@@ -3,25 +3,29 @@ import file_details
 import io
 import ./check_code { CheckCode }
 import ./key
-import ./puzzle { DecoyCount, Order, Puzzle, TrailCount }
+import ./puzzle { DecoyCount, Difficulty, Order, Puzzle, TrailCount }
 import ./sheet
 
 // Makes a contour map puzzle, and prints its practice sheet as SVG.
 data Options {
-  seed: u64?,              // which puzzle to make, or a new one if it's left out
+  seed: u64?,  // which puzzle to make, or a new one if it's left out
   trails: TrailCount = 4,  // how many trails to lay
-  decoys: DecoyCount?,     // how many false profiles to add, or else one more than the trails
-  check: CheckCode?,       // the code at a page's foot, so that any other puzzle is refused
-  out: cli.File?,          // save the sheet here instead of printing it
-  key: cli.File?,          // save the answer key here
+  decoys: DecoyCount?,  // how many false profiles to add, or else one more than the trails
+  difficulty: Difficulty = :normal,  // how hard the sheet is
+  check: CheckCode?,  // the code at a page's foot, so that any other puzzle is refused
+  out: cli.File?,  // save the sheet here instead of printing it
+  key: cli.File?,  // save the answer key here
 }
   where (decoys else 0) <= 2 * trails, "--decoys can be at most twice --trails",
+    difficulty != :hard or (decoys else trails) >= trails,
+    "a hard sheet needs at least as many --decoys as trails",
     check is none or seed is not none, "--check needs --seed"
 
 Options is cli.Cli {
   seed as "-s --seed N",
   trails as "-t --trails N",
   decoys as "-d --decoys N",
+  difficulty as "--difficulty LEVEL",
   check as "--check CODE",
   out as "-o --out FILE",
   key as "-k --key FILE"
@@ -68,6 +72,7 @@ fn main() -> u8 {
     seed: options.seed else u64(Random.below(picked_seeds)),
     trails: options.trails,
     decoys: options.decoys else (options.trails + 1),
+    difficulty: options.difficulty,
   }
 
   made = puzzle.make(order) catch e { return io.report(1, "contours: {e}") }

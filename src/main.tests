@@ -172,3 +172,66 @@ test "the default sheet asks to be printed on A4, with no margins added" with sc
     expect run_command("-s 7").stdout.contains(`@page { size: 210mm 297mm; margin: 0 }`)
   })
 }
+
+test "an unknown difficulty, or a hard sheet with fewer decoys than trails, is a wrong option"
+    with scenarios {
+  with_tool(() => {
+    (options, named) = each(
+      ("--seed 7 --difficulty expert", "--difficulty"),
+      ("--seed 7 --difficulty Easy", "--difficulty"),
+      ("--seed 7 --difficulty", "--difficulty"),
+      ("--seed 7 --trails 3 --decoys 2 --difficulty hard", "--decoys"),
+      ("--seed 7 --decoys 0 --difficulty hard", "--decoys"),
+      ("--seed 7 --decoys 9 --difficulty hard", "--decoys"),
+    )
+    refused = run_command(options)
+    expect refused.exit_code == 2 and refused.stdout == "" and refused.stderr.contains(named)
+  })
+}
+
+test "normal is the default, and isn't named on its pages" with scenarios {
+  with_tool(() => {
+    plain = run_command("--seed 7 --key plain.svg")
+    named = "--seed 7 --trails 4 --decoys 5 --difficulty normal --check 227490"
+    expect run_command("{named} --out sheet.svg --key key.svg") == CommandResult {}
+    expect read_file("sheet.svg") == plain.stdout and read_file("key.svg") == read_file("plain.svg")
+    expect foot_of(plain.stdout) == "--seed 7 --trails 4 --decoys 5 --check 227490"
+  })
+}
+
+test "an easy sheet has the normal sheet's code and answers" with scenarios {
+  with_tool(() => {
+    (foot, answers) = each(
+      ("--seed 1 --trails 2 --decoys 0 --difficulty easy --check 757882", "Fox B, Hare A"),
+      (
+        "--seed 7 --trails 4 --decoys 5 --difficulty easy --check 227490",
+        "Fox B, Hare C, Ibex E, Lynx D",
+      ),
+    )
+    expect run_command("{foot} --out sheet.svg --key key.svg") == CommandResult {}
+    expect read_file("sheet.svg") is some(page) and foot_of(page) == foot
+    expect read_file("key.svg") is some(saved)
+      and foot_of(saved) == foot
+      and answers_in(saved) == answers
+  })
+}
+
+test "the command at the foot of a hard sheet makes both its pages again" with scenarios {
+  with_tool(() => {
+    options = each("--seed 10", "--seed 1 --trails 2 --decoys 2")
+    expect run_command("{options} --difficulty hard --out sheet.svg --key key.svg")
+      == CommandResult {}
+    page = read_file("sheet.svg") else panic("it was saved")
+    expect foot_of(page).contains(" --difficulty hard --check ")
+    expect run_command("{foot_of(page)} --key again.svg") == CommandResult { stdout: page }
+    expect read_file("again.svg") == read_file("key.svg")
+  })
+}
+
+test "a normal sheet's code is refused for a hard one" with scenarios {
+  with_tool(() => {
+    refused = run_command("--seed 7 --trails 4 --decoys 5 --difficulty hard --check 227490")
+    expect refused.exit_code == 4 and refused.stdout == ""
+    expect refused.stderr.contains("not the same puzzle")
+  })
+}

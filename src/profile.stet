@@ -117,3 +117,8 @@ pub fn Profile.has_shape_of(self, other: Profile) -> Bool {
 
   true
 }
+
+// Whether the two have the same first crossing, and the same last one.
+pub fn Profile.has_ends_of(self, other: Profile) -> Bool {
+  @levels.first() == other.levels.first() and @levels.last() == other.levels.last()
+}

@@ -5,8 +5,8 @@ import ./contours { Contour, are_traced, never_cross_or_touch, skip_no_level }
 import ./dealing { Hand }
 import ./ink
 import ./labels { Label }
-import ./lineup { Lineup }
-import ./misreading { Landform, Misreading, is_landform }
+import ./lineup { Lineup, is_same_ended_decoy }
+import ./misreading { Misreading, is_landform }
 import ./mountain
 import ./profile { Profile }
 import ./route { Route }
@@ -17,7 +17,18 @@ import ./trail { Trail }
 pub type TrailCount = Int where 2 <= it <= 5
 pub type DecoyCount = Int where 0 <= it <= 10
 
-pub data Order { seed: u64, trails: TrailCount, decoys: DecoyCount } where decoys <= 2 * trails
+// An easy sheet is the normal puzzle with help added. A hard one is a puzzle of its own, whose
+// profiles have no heights.
+pub type Difficulty = easy | normal | hard
+
+pub data Order {
+  seed: u64,
+  trails: TrailCount,
+  decoys: DecoyCount,
+  difficulty: Difficulty = :normal,
+} where decoys <= 2 * trails, difficulty != :hard or decoys >= trails
+
+fn Order.is_hard(self) -> Bool { @difficulty is :hard }
 
 pub type Puzzle {
   pub readonly order: Order,
@@ -28,6 +39,11 @@ pub type Puzzle {
 }
   claim @lineup.trails.size == @order.trails
   claim @lineup.choices.size == @order.trails + @order.decoys
+  // A hard puzzle can be solved by its ups and downs alone, and no trail by its ends alone.
+  claim @lineup.has_heights == (@order.difficulty != :hard)
+  claim @order.difficulty != :hard or every trail in 0..@lineup.trails.size {
+    any choice in @lineup.choices { is_same_ended_decoy(@lineup.trails, trail, choice) }
+  }
   claim never_cross_or_touch(@contours)
   claim are_traced(@ground, @contours), skip_no_level(@ground, @contours)
   // The contours don't touch at the width that they're drawn.
@@ -55,8 +71,9 @@ pub fn Puzzle.code(self) -> CheckCode {
 
 // The command that makes this very puzzle again, or else refuses.
 pub fn Puzzle.command(self) -> Text {
-  Order { seed, trails, decoys } = @order
-  "contours --seed {seed} --trails {trails} --decoys {decoys} --check {@code()}"
+  Order { seed, trails, decoys, difficulty } = @order
+  option = if difficulty is :normal { "" } else { " --difficulty {difficulty.name}" }
+  "contours --seed {seed} --trails {trails} --decoys {decoys}{option} --check {@code()}"
 }
 
 pub type NoPuzzle { seed: u64 }
@@ -67,6 +84,10 @@ NoPuzzle is Shown {
 
 const mountains_to_try = 400
 const routes_to_try = 200_000  // on each mountain
+
+// This gives a hard puzzle its own mountain. Otherwise it would sometimes be the seed's normal
+// puzzle, whose sheet shows the heights.
+const hard_salt: u64 = 0x9e37_79b9_7f4a_7c15
 
 // A trail with fewer crossings is dull, and a profile that spans more intervals is cramped.
 const min_crossings = 7
@@ -96,8 +117,9 @@ fn inversions(ground: Terrain, route: Route, profile: Profile) -> List<Misreadin
 
 // Whether the trail has the landform that this hand inverts, if it inverts one.
 fn suits(ground: Terrain, trail: Trail, hand: Hand) -> Bool {
-  landform = hand.inverted else return true
-  inversions(ground, trail.route, trail.profile).any(mistake => mistake.inverts(landform))
+  hand.inverted is none
+    or inversions(ground, trail.route, trail.profile)
+      .any(mistake => hand.calls_for(mistake, trail.profile))
 }
 
 // Tries one zigzag. The cheap tests come first, since few zigzags pass.
@@ -143,15 +165,12 @@ fn lay_trails(edit rng: Rng, ground: Terrain, contours: [Contour], hands: [Hand]
   none
 }
 
-// Adds one of the trail's inversions of this landform, and returns it.
-fn add_inversion(
-  edit lineup: Lineup,
-  ground: Terrain,
-  trail: Size,
-  wanted: Landform,
-) -> Misreading? {
+// Adds one of the trail's inversions that this hand calls for, and returns it.
+fn add_inversion(edit lineup: Lineup, ground: Terrain, trail: Size, hand: Hand) -> Misreading? {
   for mistake in inversions(ground, lineup.trails[trail].route, lineup.trails[trail].profile) {
-    if mistake.inverts(wanted) and lineup.add_decoy(trail, mistake) { return mistake }
+    if hand.calls_for(mistake, lineup.trails[trail].profile) and lineup.add_decoy(trail, mistake) {
+      return mistake
+    }
   }
 
   none
@@ -160,8 +179,8 @@ fn add_inversion(
 // Adds those of the hand's decoys that are fair.
 fn add_decoys(edit rng: Rng, edit lineup: Lineup, ground: Terrain, trail: Size, hand: Hand) {
   var forward = Misreading {}
-  if hand.inverted is some(landform) {
-    inversion = add_inversion(edit lineup, ground, trail, landform) else return
+  if hand.inverted is not none {
+    inversion = add_inversion(edit lineup, ground, trail, hand) else return
 
     // If the reversed decoy always came from the true profile, that would be the only one with two
     // look-alikes, and nobody would need the map.
@@ -191,13 +210,15 @@ fn try_mountain(edit rng: Rng, order: Order, hands: [Hand]) -> Puzzle? {
   if lines.any(line => line.is_hollow() or line.is_speck()) { return none }
   if not ink.stays_apart(lines) { return none }
 
-  var laid = try lay_trails(edit rng, ground, lines, hands), lineup = Lineup.new()
+  var laid = try lay_trails(edit rng, ground, lines, hands)
+  var lineup = Lineup.new(has_heights: not order.is_hard())
   rng.shuffle(edit laid)
   for dealt in laid { _ = lineup.add_trail(dealt.trail) }
   if lineup.trails.size != order.trails { return none }
   for trail, dealt in laid { add_decoys(edit rng, edit lineup, ground, trail, dealt.hand) }
   lineup.shuffle(edit rng)
   if lineup.choices.size != order.trails + order.decoys { return none }
+  if order.is_hard() and not lineup.has_same_ended_decoys() { return none }
 
   heights = labels.place(ground, lines, lineup.trails.flat_map(trail => trail.route.footprint()))
   if not lineup.trails.all(trail => shows_heights(heights, trail)) { return none }
@@ -208,8 +229,9 @@ pub fn make(order: Order) -> Puzzle uses nothing {
   claim if succeeds { result.order == order }
 
   // The hands get numbers of their own, so that nothing on the map hints at them.
-  var rng = random.new(order.seed), dealer = random.new(~order.seed)
-  hands = dealing.deal(edit dealer, order.trails, order.decoys)
+  seed = if order.is_hard() { order.seed ^ hard_salt } else { order.seed }
+  var rng = random.new(seed), dealer = random.new(~seed)
+  hands = dealing.deal(edit dealer, order.trails, order.decoys, is_hard: order.is_hard())
   for _ in 0..mountains_to_try {
     if try_mountain(edit rng, order, hands) is some(puzzle) { return puzzle }
   }

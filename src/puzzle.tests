@@ -1,3 +1,4 @@
+import ./misreading { Landform }
 import ./terrain { Place }
 import ./walks { route_through }
 import ./geometry
@@ -180,4 +181,40 @@ test "on the map, a valley's contour bends around lower ground, and a ridge's ar
   }
 
   expect checked > 0
+}
+
+// Returns a walk's crossings, with the first at 0.
+fn from_first(levels: [Int]) -> List<Int> { levels.map(level => level - levels[0]) }
+
+test "on a hard sheet, a trail matches one profile by its ups and downs, and more by its ends" {
+  set_time_limit(120s)
+  (trails, decoys) = each((2, 2), (2, 4), (3, 4), (4, 5))
+  lineup = make(Order { seed: each(1, 10), trails, decoys, difficulty: :hard }).lineup
+  expect Set.of(lineup.choices.map(choice => from_first(choice.profile.levels))).size
+    == trails + decoys
+  expect lineup.choices.count(choice => choice.mistake?.is_reversed == true) == decoys - trails
+  for index, trail in lineup.trails {
+    crossed = trail.crossings.map(crossing => crossing.level)
+    expect lineup.choices.count(choice => from_first(choice.profile.levels) == from_first(crossed))
+      == 1
+    [twin] = lineup.choices.filter(
+      choice => choice.trail == index and choice.mistake?.is_reversed == false
+    ) else panic("it has one inverted decoy")
+    expect twin.profile.levels.first() == crossed.first()
+      and twin.profile.levels.last() == crossed.last()
+  }
+}
+
+test "seed 10's normal puzzle has two profiles that only their heights tell apart" {
+  lineup = make(Order { seed: 10, trails: 4, decoys: 5 }).lineup
+  (a, h) = (lineup.choices[0].profile, lineup.choices[7].profile)
+  expect a.has_shape_of(h) and (a.levels[0] - h.levels[0]).abs() == 9
+  expect not lineup.has_same_ended_decoys()
+}
+
+test "a seed's easy puzzle is its normal one, and its hard one has another mountain" {
+  order = Order { seed: u64(each(0..4)), trails: 2, decoys: 4 }
+  normal = make(order)
+  expect make(Order { ..order, difficulty: :easy }).code() == normal.code()
+  expect make(Order { ..order, difficulty: :hard }).contours != normal.contours
 }
