@@ -49,14 +49,17 @@ pub fn Chart.crossing(self, profile: Profile, crossing: Size) -> Place {
   @place(F64(step - 1) + F64(line - before) / F64(after - before), line)
 }
 
-fn Chart.height_axis(self) -> Html {
+// Without their heights, the lines are all alike, since a heavier one would give a height away.
+fn Chart.height_axis(self, has_heights: Bool) -> Html {
   var parts = List<Html>()
   for level in @floor..=@floor + @span {
     left = @place(0.0, level * interval)
     font = Font { size: 8.0, color: map_art.dark_brown, anchor: :end }
-    width = ink.contour_width(level) * 0.6
+    width = 0.6 * if has_heights { ink.contour_width(level) } else { ink.light_width }
     parts.push(svg.line([left, left + vec2(@size.x, 0.0)], map_art.brown, width))
-    parts.push(svg.text(left + vec2(-4.0, 2.8), "{level_meters(level)}", font))
+    if has_heights {
+      parts.push(svg.text(left + vec2(-4.0, 2.8), "{level_meters(level)}", font))
+    }
   }
 
   svg.group("heights", vec2(0.0, 0.0), parts)
@@ -76,11 +79,11 @@ fn Chart.distance_axis(self) -> Html {
   ])
 }
 
-pub fn Chart.draw(self, profile: Profile) -> Html {
+pub fn Chart.draw(self, profile: Profile, has_heights: Bool = true) -> Html {
   curve = @curve(profile)
   ground = curve + [@size, vec2(0.0, @size.y)]
   """
     <polygon points="{svg.points(ground)}" fill="#efe7d0"/>
-    {@height_axis()}{@distance_axis()}{svg.group("curve", vec2(0.0, 0.0), [svg.line(curve, svg.ink, 1.4)])}
+    {@height_axis(has_heights)}{@distance_axis()}{svg.group("curve", vec2(0.0, 0.0), [svg.line(curve, svg.ink, 1.4)])}
     """
 }

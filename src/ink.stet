@@ -5,7 +5,7 @@ import ./route { Route }
 import ./terrain { Level, Place }
 
 // These are all in pixels.
-const light_width = 0.7
+pub const light_width = 0.7
 const heavy_width = 1.4
 const min_gap = 0.5      // of bare paper between two lines
 const bend_length = 4.0  // Two parts of a line that are this near along it are just a bend.

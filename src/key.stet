@@ -13,7 +13,7 @@ import ./svg { Font, number }
 import ./terrain { Place, level_meters }
 import ./trail { Trail }
 
-const title = "Read the Mountain's Contours: Key"
+const plain_title = "Read the Mountain's Contours: Key"
 const explanation = "Each trail is turned to start on the left. A thin line joins each contour crossing to its place on the profile."
 
 // From the top of a trail's panel, in pixels.
@@ -161,6 +161,7 @@ fn panel(puzzle: Puzzle, index: Size, span: Int, at: Place, width: F64) -> Html 
 }
 
 pub fn draw(puzzle: Puzzle) -> Text {
+  title = puzzle.order.difficulty.added_to(plain_title)
   land = map_art.land(puzzle.ground, puzzle.contours)
   var parts: List<Html> = [
     "<defs><g id=\"land\">{land}</g></defs>",

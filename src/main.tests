@@ -196,6 +196,7 @@ test "normal is the default, and isn't named on its pages" with scenarios {
     expect run_command("{named} --out sheet.svg --key key.svg") == CommandResult {}
     expect read_file("sheet.svg") == plain.stdout and read_file("key.svg") == read_file("plain.svg")
     expect foot_of(plain.stdout) == "--seed 7 --trails 4 --decoys 5 --check 227490"
+    expect plain.stdout.contains("Contours</text>")
   })
 }
 
@@ -233,5 +234,17 @@ test "a normal sheet's code is refused for a hard one" with scenarios {
     refused = run_command("--seed 7 --trails 4 --decoys 5 --difficulty hard --check 227490")
     expect refused.exit_code == 4 and refused.stdout == ""
     expect refused.stderr.contains("not the same puzzle")
+  })
+}
+
+test "easy and hard pages name their difficulty beside the title, and still fit on A4"
+    with scenarios {
+  with_tool(() => {
+    name = each("easy", "hard")
+    page = run_command("--seed 7 --difficulty {name} --key key.svg").stdout
+    saved = read_file("key.svg") else panic("it was saved")
+    expect page.contains("Contours ({name})</text>") and saved.contains("Key ({name})</text>")
+    expect page.contains("size: 210mm 297mm") and saved.contains("size: 210mm 297mm")
+    expect page.contains("contours, 20 m apart, and they all share one scale") == (name == "hard")
   })
 }

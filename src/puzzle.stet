@@ -21,6 +21,11 @@ pub type DecoyCount = Int where 0 <= it <= 10
 // profiles have no heights.
 pub type Difficulty = easy | normal | hard
 
+// Returns a page's title, with any difficulty but normal named after it.
+pub fn Difficulty.added_to(self, title: Str) -> Text {
+  if self is :normal { title } else { "{title} ({@name})" }
+}
+
 pub data Order {
   seed: u64,
   trails: TrailCount,

@@ -4,12 +4,12 @@ import vectors { vec2 }
 import ./chart { Chart }
 import ./lineup
 import ./map_art
-import ./puzzle { Puzzle }
+import ./puzzle { Difficulty, Puzzle }
 import ./profile { Profile }
 import ./svg { Font, content_width, margin }
 import ./terrain { Place, level_meters, meters_per_pixel }
 
-const title = "Read the Mountain's Contours"
+const plain_title = "Read the Mountain's Contours"
 const task = "Which profile belongs to which trail? Follow each trail from its start, and note the contours that it crosses."
 const map_top = 84.0
 const row_height = 160.0
@@ -62,16 +62,31 @@ fn answer_blanks(trail_count: Int, top: F64) -> Html {
   svg.group("blanks", vec2(margin, top), blanks)
 }
 
+fn note_on_heights(top: F64) -> Html {
+  words = "The profiles have no heights, so go by their ups and downs. "
+    + "Their lines stand for contours, {level_meters(1)} m apart, and they all share one scale."
+  svg.text(vec2(margin, top), words, Font { size: 11.0 })
+}
+
 // This only gets the profile and its position, so a decoy looks like any other.
-fn lettered_chart(profile: Profile, position: Size, span: Int, at: Place, width: F64) -> Html {
+fn lettered_chart(
+  profile: Profile,
+  position: Size,
+  span: Int,
+  at: Place,
+  width: F64,
+  difficulty: Difficulty,
+) -> Html {
   plot = Chart.around(profile.bounds(), span, vec2(width - chart.axis_width, row_height - 41.0))
   svg.group("profile", at + vec2(chart.axis_width, 18.0), [
     svg.text(vec2(0.0, -5.0), "{lineup.letter(position)}", Font { size: 14.0, is_bold: true }),
-    plot.draw(profile),
+    plot.draw(profile, has_heights: difficulty != :hard),
   ])
 }
 
 pub fn draw(puzzle: Puzzle) -> Text {
+  difficulty = puzzle.order.difficulty
+  title = difficulty.added_to(plain_title)
   choices = puzzle.lineup.choices
   map_bottom = map_top + puzzle.ground.depth()
   var parts: List<Html> = [
@@ -79,14 +94,23 @@ pub fn draw(puzzle: Puzzle) -> Text {
     map(puzzle),
     map_art.compass(vec2(margin + content_width - 8.0, map_top - 14.0), vec2(0.0, -1.0)),
     legend(map_bottom + 17.0),
-    answer_blanks(puzzle.lineup.trails.size, map_bottom + 53.0),
   ]
+
+  // The blanks move up to make room for the note, so that the page is no taller.
+  if difficulty is :hard {
+    parts.push(answer_blanks(puzzle.lineup.trails.size, map_bottom + 44.0))
+    parts.push(note_on_heights(map_bottom + 68.0))
+  } else {
+    parts.push(answer_blanks(puzzle.lineup.trails.size, map_bottom + 53.0))
+  }
 
   columns = if choices.size <= 6 { 2 } else { 3 }
   grid = svg.Grid { top: map_bottom + 76.0, columns, row_height }
   span = chart.common_span(choices)
   for i, choice in choices {
-    parts.push(lettered_chart(choice.profile, i, span, grid.corner(i), grid.cell_width()))
+    parts.push(
+      lettered_chart(choice.profile, i, span, grid.corner(i), grid.cell_width(), difficulty)
+    )
   }
 
   svg.page(title, parts, grid.bottom(choices.size), footer: puzzle.command())

@@ -7,10 +7,10 @@ import itertools
 import math
 import sys
 from collections import defaultdict
+from multiprocessing import Pool
 
-from pages import groups, lines, make_pages, pairs, read_meters, texts, transform
+from pages import INTERVAL, groups, line_heights, lines, make_pages, pairs, read_meters, texts, transform
 
-INTERVAL = 20
 MIN_GAP = 0.5  # pixels of paper between a contour and another, or a trail's mark
 BEND = 4  # pixels along one contour, within which its ink may overlap
 ROUNDING = 0.01  # how far the SVG's two decimals can move a trail's points
@@ -114,11 +114,15 @@ def read_chart(chart, slip=0):
     [axis], [curve] = groups(chart, "heights"), lines(groups(chart, "curve")[0])
     rules = [[(-1, a[1] - slip + 0.001), (999, b[1] - slip + 0.001)] for a, b in lines(axis)]
     assert all(rules[-1][0][1] < y < rules[0][0][1] for _, y in curve), "a curve leaves its chart"
-    return [(int(texts(axis)[index]), place) for index, place in crossings(curve, rules)]
+    return [(line_heights(axis)[index], place) for index, place in crossings(curve, rules)]
 
 
 def heights_of(found):
     return [height for height, _ in found]
+
+
+def from_first(heights):
+    return [height - heights[0] for height in heights]
 
 
 def read_profiles(sheet):
@@ -131,6 +135,13 @@ def read_profiles(sheet):
     shapes = {tuple((node.tag, node.get("class"), *node.keys()) for node in chart.iter()) for chart in charts}
     assert len(shapes) == 1, "one profile is drawn differently from another"
     return profiles
+
+
+def check_no_heights(sheet):
+    """Checks that a hard sheet's profiles have the very same lines, all alike, and no numbers on them."""
+    axes = [groups(chart, "heights")[0] for chart in groups(sheet, "profile")]
+    assert all(lines(axis) == lines(axes[0]) and not texts(axis) for axis in axes)
+    assert len({(line.get("stroke"), line.get("stroke-width")) for axis in axes for line in axis}) == 1
 
 
 def fraction_along(route, place):
@@ -192,18 +203,22 @@ def check_fold_mark(answer, notes):
             assert not left - 4 < x < left + width + 4 or y > top + height + 4, "a tag hides a crossing or its link"
 
 
-def check_decoys_stay_near(sheet, key):
+def check_decoys_stay_near(sheet, key, is_hard):
     curves = {texts(chart)[0]: read_meters(chart) for chart in groups(sheet, "profile")}
     truths = {texts(answer)[0]: curves[texts(answer)[1][-1]] for answer in groups(key, "answer")}
     for decoy in groups(key, "decoy"):
         letter, caption = texts(decoy)[:2]
         forward = curves[letter][::-1] if "backward" in caption else curves[letter]
-        stray = max(abs(seen - real) for seen, real in zip(forward, truths[caption.split()[0]]))
+        truth = truths[caption.split()[0]]
+        if is_hard:
+            forward, truth = from_first(forward), from_first(truth)
+        stray = max(abs(seen - real) for seen, real in zip(forward, truth))
         assert stray <= MAX_STRAY, f"{letter} is {stray:.0f} m from its true walk"
 
 
-def check_puzzle(seed, trail_count, decoy_count):
-    sheet, key = make_pages(seed, trail_count, decoy_count)
+def check_puzzle(seed, trail_count, decoy_count, difficulty="normal"):
+    sheet, key = make_pages(seed, trail_count, decoy_count, difficulty)
+    is_hard = difficulty == "hard"
     for page in (sheet, key):
         paper = f"@page {{ size: {page.get('width')} {page.get('height')}; margin: 0 }}"
         assert page.findtext("{*}style") == paper, "a browser would split this page"
@@ -217,7 +232,11 @@ def check_puzzle(seed, trail_count, decoy_count):
     heights = read_labels(sheet, contours)
     check_interval(contours, heights)
 
-    profiles = read_profiles(sheet)
+    # All that a hard sheet shows of a walk is how far each crossing is above the first.
+    as_shown = from_first if is_hard else list
+    if is_hard:
+        check_no_heights(sheet)
+    profiles = {letter: as_shown(crossed) for letter, crossed in read_profiles(sheet).items()}
     assert len({tuple(crossed) for crossed in profiles.values()}) == trail_count + decoy_count
     trails, answers, walks = groups(sheet, "trail"), groups(key, "answer"), {}
     assert len(trails) == len(answers) == trail_count
@@ -225,16 +244,20 @@ def check_puzzle(seed, trail_count, decoy_count):
         [route], [name] = lines(trail), texts(trail)
         check_marks(trail, groups(sheet, "contours")[0])
         on_map = [(heights[index], place) for index, place in crossings(route, contours)]
-        [letter] = [letter for letter, crossed in profiles.items() if crossed == heights_of(on_map)]
+        [letter] = [letter for letter, crossed in profiles.items() if crossed == as_shown(heights_of(on_map))]
         assert texts(answer)[:2] == [name, f"is profile {letter}"]
         check_answer(answer, route, on_map)
         check_fold_mark(answer, [note for note in groups(key, "decoy") if texts(note)[1].split()[0] == name])
-        walks[name] = profiles.pop(letter)
+        walks[name] = heights_of(on_map)
+        del profiles[letter]
 
+    same_ended = set()
     for decoy in groups(key, "decoy"):
         letter, caption = texts(decoy)[:2]
-        crossed, truth = profiles.pop(letter), walks[caption.split()[0]]
-        assert heights_of(read_chart(decoy)) == crossed
+        crossed, truth = heights_of(read_chart(decoy)), walks[caption.split()[0]]
+        assert profiles.pop(letter) == as_shown(crossed)
+        if "backward" not in caption and (crossed[0], crossed[-1]) == (truth[0], truth[-1]):
+            same_ended.add(caption.split()[0])
         forward = crossed[::-1] if "backward" in caption else crossed
         changes = {(seen > real) - (seen < real) for seen, real in zip(forward, truth, strict=True)}
         expected = {1} if "as a ridge" in caption else {-1} if "as a valley" in caption else set()
@@ -245,12 +268,18 @@ def check_puzzle(seed, trail_count, decoy_count):
             assert fold == fold[::-1] and len(set(fold)) == len(fold) / 2, "that's not one landform"
             assert len({forward[i] + truth[i] for i in changed}) == 1, "that's not its mirror image"
     assert not profiles, "the key doesn't explain every decoy"
-    check_decoys_stay_near(sheet, key)
+    assert not is_hard or same_ended == set(walks), "a trail's ends give it away"
+    check_decoys_stay_near(sheet, key, is_hard)
 
 
-seed_count = int(sys.argv[1]) if len(sys.argv) > 1 else 3
-for size in [(2, 0), (3, 6), (4, 5), (5, 10)]:
-    for seed in range(seed_count):
-        check_puzzle(seed, *size)
-check_puzzle(2**64 - 1, 5, 10)
-check_puzzle(1024, 4, 5)  # Two summit loops touch on the first mountain that this seed tries.
+def main(seed_count):
+    puzzles = [(seed, *size) for size in [(2, 0), (3, 6), (4, 5), (5, 10)] for seed in range(seed_count)]
+    puzzles.append((2**64 - 1, 5, 10))
+    puzzles.append((1024, 4, 5))  # Two summit loops touch on the first mountain that this seed tries.
+    puzzles += [(10 + i, *size, "hard") for size in [(2, 2), (4, 5), (5, 10)] for i in range(seed_count)]
+    with Pool(4) as pool:
+        pool.starmap(check_puzzle, puzzles, chunksize=1)
+
+
+if __name__ == "__main__":
+    main(int(sys.argv[1]) if len(sys.argv) > 1 else 3)
