@@ -49,6 +49,10 @@ pub fn Chart.crossing(self, profile: Profile, crossing: Size) -> Place {
   @place(F64(step - 1) + F64(line - before) / F64(after - before), line)
 }
 
+pub fn Chart.dots(self, profile: Profile) -> Html {
+  map_art.dots(List.filled_by(profile.levels.size, crossing => @crossing(profile, crossing)))
+}
+
 // Without their heights, the lines are all alike, since a heavier one would give a height away.
 fn Chart.height_axis(self, has_heights: Bool) -> Html {
   var parts = List<Html>()

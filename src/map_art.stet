@@ -68,6 +68,11 @@ pub fn finish_mark(at: Place, color: Str) -> Html {
   svg.ring(at, finish_radius, color, finish_width)
 }
 
+// Marks these crossings. A dot is solid, and smaller than the marks at a trail's ends.
+pub fn dots(places: [Place]) -> Html {
+  svg.group("dots", vec2(0.0, 0.0), places.map(place => svg.disk(place, 2.5, svg.ink)))
+}
+
 pub fn trail(route: Route, color: Str) -> Html {
   Html.join([
     svg.line(route.places(), color, 2.0),

@@ -25,6 +25,11 @@ fn map(puzzle: Puzzle) -> Html {
     ]))
   }
 
+  if puzzle.order.difficulty is :easy {
+    crossings = puzzle.lineup.trails.flat_map(trail => trail.crossings)
+    parts.push(map_art.dots(crossings.map(crossing => crossing.place)))
+  }
+
   svg.group("map", vec2(margin, map_top), parts)
 }
 
@@ -46,6 +51,15 @@ fn legend(top: F64) -> Html {
     svg.text(vec2(138.0, 0.0), "contours every {level_meters(1)} m, with heights in meters", font),
     svg.text(vec2(bar_left - 6.0, 0.0), "500 m", Font { ..font, anchor: :end }),
     svg.line(bar, svg.ink, 1.0),
+  ])
+}
+
+// The part of the legend that only an easy sheet has.
+fn help_legend(top: F64) -> Html {
+  font = Font { size: 10.0, color: svg.faint_ink }
+  svg.group("legend", vec2(margin + 348.0, top), [
+    map_art.dots([vec2(0.0, -3.5)]),
+    svg.text(vec2(8.0, 0.0), "contour crossing", font),
   ])
 }
 
@@ -78,10 +92,12 @@ fn lettered_chart(
   difficulty: Difficulty,
 ) -> Html {
   plot = Chart.around(profile.bounds(), span, vec2(width - chart.axis_width, row_height - 41.0))
-  svg.group("profile", at + vec2(chart.axis_width, 18.0), [
+  var parts: List<Html> = [
     svg.text(vec2(0.0, -5.0), "{lineup.letter(position)}", Font { size: 14.0, is_bold: true }),
     plot.draw(profile, has_heights: difficulty != :hard),
-  ])
+  ]
+  if difficulty is :easy { parts.push(plot.dots(profile)) }
+  svg.group("profile", at + vec2(chart.axis_width, 18.0), parts)
 }
 
 pub fn draw(puzzle: Puzzle) -> Text {
@@ -95,6 +111,8 @@ pub fn draw(puzzle: Puzzle) -> Text {
     map_art.compass(vec2(margin + content_width - 8.0, map_top - 14.0), vec2(0.0, -1.0)),
     legend(map_bottom + 17.0),
   ]
+
+  if difficulty is :easy { parts.push(help_legend(map_bottom + 17.0)) }
 
   // The blanks move up to make room for the note, so that the page is no taller.
   if difficulty is :hard {

@@ -10,3 +10,9 @@ test "on a hard sheet, a profile is drawn the same however high it lies" {
   expect chart_of(high, :hard) == chart_of(low, :hard)
   expect chart_of(high, :normal) != chart_of(low, :normal)
 }
+
+test "only on an easy sheet does a profile have a dot for each crossing" {
+  difficulty = each(Difficulty.all)
+  expect chart_of([10, 90, 45, 70], difficulty).count("<circle")
+    == if difficulty is :easy { 7 } else { 0 }
+}

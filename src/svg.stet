@@ -53,6 +53,13 @@ pub fn ring(middle: Place, radius: F64, color: Str, width: F64) -> Html {
     """
 }
 
+pub fn disk(middle: Place, radius: F64, color: Str) -> Html {
+  """
+    <circle cx="{number(middle.x)}" cy="{number(middle.y)}" r="{number(radius)}" fill="{color}"/>
+
+    """
+}
+
 // Draws the parts with their origin at this place. The role says what they show.
 pub fn group(role: Str, at: Place, parts: [Html]) -> Html {
   """
