@@ -15,8 +15,15 @@ const map_top = 84.0
 const row_height = 160.0
 
 fn map(puzzle: Puzzle) -> Html {
-  var parts: List<Html> = [map_art.land(puzzle.ground, puzzle.contours)]
-  parts += puzzle.labels.map(map_art.label)
+  is_easy = puzzle.order.difficulty is :easy
+  land = if is_easy {
+    map_art.tinted_land(puzzle.ground, puzzle.contours, puzzle.labels)
+  } else {
+    map_art.land(puzzle.ground, puzzle.contours)
+  }
+
+  var parts: List<Html> = [land]
+  parts += puzzle.labels.map(label => map_art.label(label, is_on_tint: is_easy))
   for i, trail in puzzle.lineup.trails {
     blaze = map_art.blaze(i)
     parts.push(svg.group("trail", vec2(0.0, 0.0), [
@@ -25,7 +32,7 @@ fn map(puzzle: Puzzle) -> Html {
     ]))
   }
 
-  if puzzle.order.difficulty is :easy {
+  if is_easy {
     crossings = puzzle.lineup.trails.flat_map(trail => trail.crossings)
     parts.push(map_art.dots(crossings.map(crossing => crossing.place)))
   }
@@ -60,6 +67,8 @@ fn help_legend(top: F64) -> Html {
   svg.group("legend", vec2(margin + 348.0, top), [
     map_art.dots([vec2(0.0, -3.5)]),
     svg.text(vec2(8.0, 0.0), "contour crossing", font),
+    svg.group("swatches", vec2(98.0, -8.0), [map_art.tint_swatches(5, 9.0)]),
+    svg.text(vec2(148.0, 0.0), "darker is higher", font),
   ])
 }
 

@@ -18,6 +18,11 @@ pub fn points(places: [Place]) -> Text {
   places.map(place => "{number(place.x)},{number(place.y)}").join(" ")
 }
 
+// Returns the `d` of a path that's made of these closed outlines.
+pub fn outlines(shapes: [List<Place>]) -> Text {
+  shapes.map(shape => "M{points(shape)}Z").join(" ")
+}
+
 pub type Anchor = start | middle | end
 
 pub data Font { size: F64, color: Str = ink, is_bold: Bool = false, anchor: Anchor = :start }

@@ -20,11 +20,12 @@ def groups(node, role):
     return node.findall(f".//{{*}}g[@class='{role}']")
 
 
+def points(text):
+    return [tuple(map(float, pair.split(","))) for pair in text.split()]
+
+
 def lines(node):
-    return [
-        [tuple(map(float, pair.split(","))) for pair in line.get("points").split()]
-        for line in node.findall(".//{*}polyline")
-    ]
+    return [points(line.get("points")) for line in node.findall(".//{*}polyline")]
 
 
 def texts(node):
