@@ -230,7 +230,7 @@ fn try_mountain(edit rng: Rng, order: Order, hands: [Hand]) -> Puzzle? {
   Puzzle { order, ground, contours: lines, labels: heights, lineup }
 }
 
-pub fn make(order: Order) -> Puzzle uses nothing {
+fn search(order: Order) -> Puzzle uses nothing {
   claim if succeeds { result.order == order }
 
   // The hands get numbers of their own, so that nothing on the map hints at them.
@@ -242,4 +242,21 @@ pub fn make(order: Order) -> Puzzle uses nothing {
   }
 
   fail NoPuzzle { seed: order.seed }
+}
+
+// The search is never told that a sheet will be easy, so that can't change what it finds.
+pub fn make(order: Order) -> Puzzle uses nothing {
+  claim if succeeds { result.order == order }
+
+  found = search(Order { ..order, difficulty: if order.is_hard() { :hard } else { :normal } })
+  Puzzle { ..found, order }
+}
+
+// An easy sheet has the normal sheet's map, trails, profiles and letters, and so its answers.
+pub proof fn easy_puzzle_is_the_normal_one(normal: Order, easy: Order) {
+  require normal.difficulty is :normal, easy == Order { ..normal, difficulty: :easy }
+
+  claim if make(normal) succeeds {
+    make(easy) succeeds and identical(Puzzle { ..make(easy), order: normal }, make(normal))
+  }
 }
