@@ -82,6 +82,11 @@ test "a printed sheet's command still gives its answers" with scenarios {
       ("--seed 2 --trails 4 --decoys 5 --check 922280", "Fox E, Hare F, Ibex H, Lynx A"),
       ("--seed 7 --trails 4 --decoys 5 --check 227490", "Fox B, Hare C, Ibex E, Lynx D"),
       ("--seed 1 --trails 5 --decoys 10 --check 855582", "Fox M, Hare A, Ibex D, Lynx H, Owl I"),
+      ("--seed 1 --trails 2 --decoys 2 --difficulty hard --check 374418", "Fox D, Hare C"),
+      (
+        "--seed 10 --trails 4 --decoys 5 --difficulty hard --check 921150",
+        "Fox F, Hare D, Ibex G, Lynx I",
+      ),
     )
     expect run_command("{foot} --out sheet.svg --key key.svg") == CommandResult {}
     expect read_file("key.svg") is some(saved) and answers_in(saved) == answers

@@ -24,15 +24,15 @@ def run(options, files):
 
 
 def slips(options):
-    """Yields the options with a digit misread, dropped, doubled or swapped, or a size left out."""
+    """Yields the options with a digit misread, dropped, doubled or swapped, or an option left out."""
     for digit in re.finditer(r"\d", options):
         before, seen, after = options[: digit.start()], digit[0], options[digit.end() :]
         for written in ((int(seen) + 1) % 10, (int(seen) - 1) % 10, "", seen * 2):
             yield f"{before}{written}{after}"
         if after[:1].isdigit():
             yield before + after[0] + seen + after[1:]
-    for name in ("seed", "trails", "decoys"):
-        yield re.sub(rf"--{name} \d+", "", options)
+    for name in ("seed", "trails", "decoys", "difficulty"):
+        yield re.sub(rf"--{name} \w+", "", options)
 
 
 def check_foot(options):
@@ -52,3 +52,4 @@ def check_foot(options):
 
 check_foot("--seed 7")
 check_foot("--seed 120 --trails 2 --decoys 1")
+check_foot("--seed 120 --trails 2 --decoys 4 --difficulty hard")

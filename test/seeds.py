@@ -18,6 +18,8 @@ feet = Path(__file__).with_name("seeds.txt").read_text().splitlines()
 for trails in range(2, 6):
     for decoys in range(2 * trails + 1):
         assert any(f"--trails {trails} --decoys {decoys} --check" in foot for foot in feet)
+        hard = f"--trails {trails} --decoys {decoys} --difficulty hard --check"
+        assert decoys < trails or any(hard in foot for foot in feet)
 
 with ThreadPool(4) as pool:
     refused = [foot for foot, is_lost in zip(feet, pool.map(is_refused, feet, chunksize=1)) if is_lost]

@@ -143,3 +143,81 @@
 --seed 131 --trails 5 --decoys 10 --check 082342
 --seed 999031 --trails 5 --decoys 10 --check 511313
 --seed 18446744073709551615 --trails 5 --decoys 10 --check 481174
+--seed 0 --trails 2 --decoys 2 --difficulty hard --check 247080
+--seed 1 --trails 2 --decoys 2 --difficulty hard --check 374418
+--seed 2 --trails 2 --decoys 2 --difficulty hard --check 189055
+--seed 3 --trails 2 --decoys 2 --difficulty hard --check 392045
+--seed 4 --trails 2 --decoys 2 --difficulty hard --check 543737
+--seed 5 --trails 2 --decoys 2 --difficulty hard --check 795194
+--seed 122 --trails 2 --decoys 2 --difficulty hard --check 382900
+--seed 999022 --trails 2 --decoys 2 --difficulty hard --check 889805
+--seed 123 --trails 2 --decoys 3 --difficulty hard --check 513015
+--seed 999023 --trails 2 --decoys 3 --difficulty hard --check 127518
+--seed 124 --trails 2 --decoys 4 --difficulty hard --check 398499
+--seed 999024 --trails 2 --decoys 4 --difficulty hard --check 310154
+--seed 133 --trails 3 --decoys 3 --difficulty hard --check 375221
+--seed 999033 --trails 3 --decoys 3 --difficulty hard --check 344674
+--seed 134 --trails 3 --decoys 4 --difficulty hard --check 357226
+--seed 999034 --trails 3 --decoys 4 --difficulty hard --check 017445
+--seed 135 --trails 3 --decoys 5 --difficulty hard --check 004670
+--seed 999035 --trails 3 --decoys 5 --difficulty hard --check 854058
+--seed 136 --trails 3 --decoys 6 --difficulty hard --check 591813
+--seed 999036 --trails 3 --decoys 6 --difficulty hard --check 758521
+--seed 144 --trails 4 --decoys 4 --difficulty hard --check 569902
+--seed 999044 --trails 4 --decoys 4 --difficulty hard --check 863618
+--seed 0 --trails 4 --decoys 5 --difficulty hard --check 093804
+--seed 1 --trails 4 --decoys 5 --difficulty hard --check 889326
+--seed 2 --trails 4 --decoys 5 --difficulty hard --check 825439
+--seed 3 --trails 4 --decoys 5 --difficulty hard --check 921500
+--seed 4 --trails 4 --decoys 5 --difficulty hard --check 197085
+--seed 5 --trails 4 --decoys 5 --difficulty hard --check 428266
+--seed 6 --trails 4 --decoys 5 --difficulty hard --check 609846
+--seed 7 --trails 4 --decoys 5 --difficulty hard --check 579226
+--seed 8 --trails 4 --decoys 5 --difficulty hard --check 619072
+--seed 9 --trails 4 --decoys 5 --difficulty hard --check 434199
+--seed 10 --trails 4 --decoys 5 --difficulty hard --check 921150
+--seed 11 --trails 4 --decoys 5 --difficulty hard --check 459571
+--seed 12 --trails 4 --decoys 5 --difficulty hard --check 988106
+--seed 13 --trails 4 --decoys 5 --difficulty hard --check 650036
+--seed 14 --trails 4 --decoys 5 --difficulty hard --check 973747
+--seed 15 --trails 4 --decoys 5 --difficulty hard --check 497480
+--seed 16 --trails 4 --decoys 5 --difficulty hard --check 822603
+--seed 17 --trails 4 --decoys 5 --difficulty hard --check 624194
+--seed 18 --trails 4 --decoys 5 --difficulty hard --check 024524
+--seed 19 --trails 4 --decoys 5 --difficulty hard --check 901741
+--seed 20 --trails 4 --decoys 5 --difficulty hard --check 164666
+--seed 21 --trails 4 --decoys 5 --difficulty hard --check 183708
+--seed 22 --trails 4 --decoys 5 --difficulty hard --check 922424
+--seed 23 --trails 4 --decoys 5 --difficulty hard --check 661234
+--seed 24 --trails 4 --decoys 5 --difficulty hard --check 532473
+--seed 25 --trails 4 --decoys 5 --difficulty hard --check 641739
+--seed 26 --trails 4 --decoys 5 --difficulty hard --check 103810
+--seed 27 --trails 4 --decoys 5 --difficulty hard --check 124738
+--seed 28 --trails 4 --decoys 5 --difficulty hard --check 362344
+--seed 29 --trails 4 --decoys 5 --difficulty hard --check 454907
+--seed 145 --trails 4 --decoys 5 --difficulty hard --check 829251
+--seed 999045 --trails 4 --decoys 5 --difficulty hard --check 962373
+--seed 146 --trails 4 --decoys 6 --difficulty hard --check 400364
+--seed 999046 --trails 4 --decoys 6 --difficulty hard --check 627141
+--seed 147 --trails 4 --decoys 7 --difficulty hard --check 593141
+--seed 999047 --trails 4 --decoys 7 --difficulty hard --check 047113
+--seed 148 --trails 4 --decoys 8 --difficulty hard --check 742000
+--seed 999048 --trails 4 --decoys 8 --difficulty hard --check 924113
+--seed 155 --trails 5 --decoys 5 --difficulty hard --check 246301
+--seed 999055 --trails 5 --decoys 5 --difficulty hard --check 394041
+--seed 156 --trails 5 --decoys 6 --difficulty hard --check 682495
+--seed 999056 --trails 5 --decoys 6 --difficulty hard --check 656469
+--seed 157 --trails 5 --decoys 7 --difficulty hard --check 773787
+--seed 999057 --trails 5 --decoys 7 --difficulty hard --check 007381
+--seed 158 --trails 5 --decoys 8 --difficulty hard --check 618386
+--seed 999058 --trails 5 --decoys 8 --difficulty hard --check 275711
+--seed 159 --trails 5 --decoys 9 --difficulty hard --check 911078
+--seed 999059 --trails 5 --decoys 9 --difficulty hard --check 879107
+--seed 0 --trails 5 --decoys 10 --difficulty hard --check 198418
+--seed 1 --trails 5 --decoys 10 --difficulty hard --check 394489
+--seed 2 --trails 5 --decoys 10 --difficulty hard --check 514023
+--seed 3 --trails 5 --decoys 10 --difficulty hard --check 634041
+--seed 4 --trails 5 --decoys 10 --difficulty hard --check 414716
+--seed 5 --trails 5 --decoys 10 --difficulty hard --check 913307
+--seed 160 --trails 5 --decoys 10 --difficulty hard --check 475558
+--seed 999060 --trails 5 --decoys 10 --difficulty hard --check 214678
