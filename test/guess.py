@@ -73,9 +73,7 @@ def read_leads(seed, size):
     return found
 
 
-def main(seed_count):
-    sheets = [(1000 + i, DEFAULT_SIZE) for i in range(seed_count)]
-    sheets += [(1000 + i, size) for size in OTHER_SIZES for i in range(seed_count // 10)]
+def check_guesses(sheets):
     decoys = defaultdict(list)
     with Pool(4) as pool:
         for sheet in pool.starmap(read_leads, sheets, chunksize=1):
@@ -93,6 +91,11 @@ def main(seed_count):
             if abs(percent - 50) > allowed + room:
                 giveaways.append(f"{name} ({group})")
     assert not giveaways, f"the answers are given away by {', '.join(giveaways)}"
+
+
+def main(seed_count):
+    sheets = [(1000 + i, DEFAULT_SIZE) for i in range(seed_count)]
+    check_guesses(sheets + [(1000 + i, size) for size in OTHER_SIZES for i in range(seed_count // 10)])
 
 
 if __name__ == "__main__":
