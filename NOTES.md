@@ -1,7 +1,13 @@
 # Notes
 
 ## Open questions
-None.
+- Should a thin contour ever keep its label with `--labels heavy`? The ticket takes them all off. But
+  on about one map in four, a trail crosses a contour whose height can't be counted from the heavy
+  ones: with `--seed 2`, one could be 2060 m or 2080 m. Rule 4 forbids that guess, so such a map keeps
+  just the thin labels that settle it.
+- May a pupil be expected to know that a closed ring is a hilltop? That's assumed, since it's so on
+  real maps and on all of these, but the sheet doesn't say it. If not, nearly half of the maps would
+  need a thin label.
 
 ## Rules that must always hold
 1. Contours never cross or touch, at the width that they're drawn.
@@ -23,10 +29,18 @@ None.
     number of intervals, and nothing about a profile shows how high it lies.
 11. An easy sheet has the normal sheet's puzzle, answers and check code, and its help doesn't tell a
     true profile from a false one.
+12. `--labels` never changes a seed's puzzle, its answers or its check code, so one key marks both
+    sheets.
+13. Without `--labels heavy`, every page is byte for byte what it was before that option, unless a
+    ticket asks for a change.
 
 ## Other rules
 - Contours are 20 m apart, and every fifth is heavier, except on a hard sheet's profiles. The map has
   no closed hollows and no loops too small to make out.
+- With `--labels heavy`, a thin contour keeps a label only if a trail crosses it and the other labels
+  leave a crossed contour's height in doubt. It keeps just one, where it was. To count, a pupil uses
+  the labels, the interval, which lines are heavy, and that a ring is a hilltop. Neighboring tints are
+  too alike to count by, so an easy map has the normal map's labels.
 - Only an easy sheet has tints and dots. Each band between contours has one flat tint, even under a
   label. The tints run from the map's lowest band to its highest, so two maps' tints don't compare.
   Its contours and labels are a darker brown, to stand out from the darkest tint.
@@ -53,8 +67,9 @@ None.
   comparing the three doesn't reveal the true one.
 - Every key shades the stretch of a trail that its decoys invert, from one end of the mirrored part
   to the other, and writes above it what's really there. No sheet does.
-- An easy or hard page has its difficulty after its title, and in its foot just before the code. An
-  easy key is otherwise the normal key.
+- An easy or hard page has its difficulty after its title, and in its foot. An easy key is otherwise
+  the normal key.
+- A foot has any `--difficulty`, then any `--labels heavy`, and then the code.
 - Changing `--trails` or `--decoys` may change the map too.
 - The check code covers each contour's height and points, the trails in their order, and each
   profile's heights and letter. Places count to a hundredth of a pixel, and heights to a centimeter.
