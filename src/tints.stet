@@ -29,7 +29,7 @@ fn edge_of(ground: Terrain, end: Place) -> Size {
 }
 
 // Closes a contour along the map's edges, by the way that doesn't pass the northwest corner.
-fn closed(ground: Terrain, contour: Contour) -> List<Place> {
+pub fn closed(ground: Terrain, contour: Contour) -> List<Place> {
   points = contour.points
   if contour.is_loop() { return points }
   (start, end) = (edge_of(ground, points[0]), edge_of(ground, points[points.size - 1]))
