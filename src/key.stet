@@ -7,7 +7,7 @@ import ./decoy_notes
 import ./lineup
 import ./map_art
 import ./misreading { Fold }
-import ./puzzle { Puzzle }
+import ./puzzle { Labeling, Puzzle }
 import ./route { Route }
 import ./svg { Font, number }
 import ./terrain { Place, level_meters }
@@ -160,7 +160,7 @@ fn panel(puzzle: Puzzle, index: Size, span: Int, at: Place, width: F64) -> Html 
   svg.group("answer", at + vec2(axis_width, 0.0), parts)
 }
 
-pub fn draw(puzzle: Puzzle) -> Text {
+pub fn draw(puzzle: Puzzle, labeling: Labeling) -> Text {
   title = puzzle.order.difficulty.added_to(plain_title)
   land = map_art.land(puzzle.ground, puzzle.contours)
   var parts: List<Html> = [
@@ -176,5 +176,5 @@ pub fn draw(puzzle: Puzzle) -> Text {
 
   (decoys, bottom) = decoy_notes.draw(puzzle.lineup, grid.bottom(puzzle.lineup.trails.size))
   parts.push(decoys)
-  svg.page(title, parts, bottom, footer: puzzle.command())
+  svg.page(title, parts, bottom, footer: puzzle.command(labeling))
 }

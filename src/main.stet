@@ -3,7 +3,7 @@ import file_details
 import io
 import ./check_code { CheckCode }
 import ./key
-import ./puzzle { DecoyCount, Difficulty, Order, Puzzle, TrailCount }
+import ./puzzle { DecoyCount, Difficulty, Labeling, Order, Puzzle, TrailCount }
 import ./sheet
 
 // Makes a contour map puzzle, and prints its practice sheet as SVG.
@@ -12,6 +12,7 @@ data Options {
   trails: TrailCount = 4,  // how many trails to lay
   decoys: DecoyCount?,  // how many false profiles to add, or else one more than the trails
   difficulty: Difficulty = :normal,  // how hard the sheet is
+  labels: Labeling = :all,  // which contours have their heights written on the map
   check: CheckCode?,  // the code at a page's foot, so that any other puzzle is refused
   out: cli.File?,  // save the sheet here instead of printing it
   key: cli.File?,  // save the answer key here
@@ -26,6 +27,7 @@ Options is cli.Cli {
   trails as "-t --trails N",
   decoys as "-d --decoys N",
   difficulty as "--difficulty LEVEL",
+  labels as "--labels WHICH",
   check as "--check CODE",
   out as "-o --out FILE",
   key as "-k --key FILE"
@@ -57,8 +59,11 @@ fn Options.has_one_file_for_both(self) -> Bool {
 
 // The key goes first, so that nobody is left with a sheet whose key couldn't be saved.
 fn write(made: Puzzle, options: Options) {
-  if options.key is some(file) { io.save_or_print(file.path(), add => add(key.draw(made))) }
-  io.save_or_print(options.out?.path(), add => add(sheet.draw(made)))
+  if options.key is some(file) {
+    io.save_or_print(file.path(), add => add(key.draw(made, options.labels)))
+  }
+
+  io.save_or_print(options.out?.path(), add => add(sheet.draw(made, options.labels)))
 }
 
 fn main() -> u8 {

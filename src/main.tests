@@ -253,3 +253,61 @@ test "easy and hard pages name their difficulty beside the title, and still fit 
     expect page.contains("contours, 20 m apart, and they all share one scale") == (name == "hard")
   })
 }
+
+// Returns the heights that are written on a sheet's map.
+fn labels_in(page: Str) -> List<Int> {
+  page.split_text(`<g class="label"`).list()[1..].map(label => {
+    label.cut_text("</text>").0.cut_last('>').1?.to_int() else panic("a label is a height")
+  })
+}
+
+test "--labels heavy labels just the heavy contours, and is in the foot of both pages"
+    with scenarios {
+  with_tool(() => {
+    (foot, count) = each(
+      ("--seed 1 --trails 4 --decoys 5 --labels heavy --check 275167", 9),
+      ("--seed 6 --trails 4 --decoys 5 --difficulty easy --labels heavy --check 037167", 8),
+      ("--seed 10 --trails 4 --decoys 5 --difficulty hard --labels heavy --check 921150", 9),
+      ("--seed 1 --trails 2 --decoys 0 --labels heavy --check 757882", 9),
+    )
+    expect run_command("{foot} --out sheet.svg --key key.svg") == CommandResult {}
+    page = read_file("sheet.svg") else panic("it was saved")
+    expect labels_in(page).size == count and labels_in(page).all(meters => meters % 100 == 0)
+    expect foot_of(page) == foot and read_file("key.svg") is some(saved) and foot_of(saved) == foot
+  })
+}
+
+test "a thin contour that could be 2060 m or 2080 m keeps its label" with scenarios {
+  with_tool(() => {
+    page = run_command("--seed 2 --labels heavy --check 922280").stdout
+    expect labels_in(page).filter(meters => meters % 100 != 0) == [2060]
+  })
+}
+
+test "--labels all is the default, and isn't in the foot" with scenarios {
+  with_tool(() => {
+    plain = run_command("--seed 1 --key plain.svg").stdout
+    expect run_command("--seed 1 --labels all --check 275167 --out sheet.svg --key key.svg")
+      == CommandResult {}
+    expect read_file("sheet.svg") == plain and read_file("key.svg") == read_file("plain.svg")
+    expect foot_of(plain) == "--seed 1 --trails 4 --decoys 5 --check 275167"
+    expect labels_in(plain).size == 39
+  })
+}
+
+test "another code is refused with --labels heavy too" with scenarios {
+  with_tool(() => {
+    refused = run_command("--seed 1 --labels heavy --check 275168")
+    expect refused.exit_code == 4 and refused.stdout == ""
+    expect refused.stderr.contains("not the same puzzle")
+  })
+}
+
+test "any other word for --labels is a wrong option, and it has no short form" with scenarios {
+  with_tool(() => {
+    refused = run_command("--seed 1 --labels{each(" none", " Heavy", "=", "")}")
+    expect refused.exit_code == 2 and refused.stdout == ""
+    expect refused.stderr.lines()[0].contains("--labels")
+    expect run_command("--seed 1 -l heavy").exit_code == 2
+  })
+}

@@ -2,6 +2,7 @@
 import random { Rng }
 import ./check_code { CheckCode }
 import ./contours { Contour, are_traced, never_cross_or_touch, skip_no_level }
+import ./counting
 import ./dealing { Hand }
 import ./ink
 import ./labels { Label }
@@ -9,6 +10,7 @@ import ./lineup { Lineup, is_same_ended_decoy }
 import ./misreading { Misreading, is_landform }
 import ./mountain
 import ./profile { Profile }
+import ./regions
 import ./route { Route }
 import ./terrain { Terrain }
 import ./trail { Trail }
@@ -25,6 +27,9 @@ pub type Difficulty = easy | normal | hard
 pub fn Difficulty.added_to(self, title: Str) -> Text {
   if self is :normal { title } else { "{title} ({@name})" }
 }
+
+// Which contours a sheet labels. It's no part of an Order, so it can't change the puzzle.
+pub type Labeling = all | heavy
 
 pub data Order {
   seed: u64,
@@ -57,7 +62,7 @@ pub type Puzzle {
   claim every label in @labels {
     label.contour < @contours.size and label.level == @contours[label.contour].level
   }
-  // Every contour that a trail crosses has its height written on it.
+  // Every contour that a trail crosses has a label, though a sheet may leave it off.
   claim every trail in @lineup.trails {
     every crossing in trail.crossings {
       any label in @labels {
@@ -74,11 +79,20 @@ pub fn Puzzle.code(self) -> CheckCode {
   )
 }
 
+// Even with `heavy`, a thin contour keeps a label if a pupil would otherwise have to guess.
+pub fn Puzzle.shown_labels(self, labeling: Labeling) -> List<Label> {
+  if labeling is :all { return @labels }
+  crossings = @lineup.trails.flat_map(trail => trail.crossings)
+  counting.needed_labels(@contours, regions.sides(@ground, @contours), @labels, crossings)
+}
+
 // The command that makes this very puzzle again, or else refuses.
-pub fn Puzzle.command(self) -> Text {
+pub fn Puzzle.command(self, labeling: Labeling) -> Text {
   Order { seed, trails, decoys, difficulty } = @order
-  option = if difficulty is :normal { "" } else { " --difficulty {difficulty.name}" }
-  "contours --seed {seed} --trails {trails} --decoys {decoys}{option} --check {@code()}"
+  var options = "--seed {seed} --trails {trails} --decoys {decoys}"
+  if difficulty is not :normal { options += " --difficulty {difficulty.name}" }
+  if labeling is not :all { options += " --labels {labeling.name}" }
+  "contours {options} --check {@code()}"
 }
 
 pub type NoPuzzle { seed: u64 }

@@ -4,7 +4,7 @@ import vectors { vec2 }
 import ./chart { Chart }
 import ./lineup
 import ./map_art
-import ./puzzle { Difficulty, Puzzle }
+import ./puzzle { Difficulty, Labeling, Puzzle }
 import ./profile { Profile }
 import ./svg { Font, content_width, margin }
 import ./terrain { Place, level_meters, meters_per_pixel }
@@ -14,16 +14,17 @@ const task = "Which profile belongs to which trail? Follow each trail from its s
 const map_top = 84.0
 const row_height = 160.0
 
-fn map(puzzle: Puzzle) -> Html {
+fn map(puzzle: Puzzle, labeling: Labeling) -> Html {
   is_easy = puzzle.order.difficulty is :easy
+  labels = puzzle.shown_labels(labeling)
   land = if is_easy {
-    map_art.tinted_land(puzzle.ground, puzzle.contours, puzzle.labels)
+    map_art.tinted_land(puzzle.ground, puzzle.contours, labels)
   } else {
     map_art.land(puzzle.ground, puzzle.contours)
   }
 
   var parts: List<Html> = [land]
-  parts += puzzle.labels.map(label => map_art.label(label, is_on_tint: is_easy))
+  parts += labels.map(label => map_art.label(label, is_on_tint: is_easy))
   for i, trail in puzzle.lineup.trails {
     blaze = map_art.blaze(i)
     parts.push(svg.group("trail", vec2(0.0, 0.0), [
@@ -109,14 +110,14 @@ fn lettered_chart(
   svg.group("profile", at + vec2(chart.axis_width, 18.0), parts)
 }
 
-pub fn draw(puzzle: Puzzle) -> Text {
+pub fn draw(puzzle: Puzzle, labeling: Labeling) -> Text {
   difficulty = puzzle.order.difficulty
   title = difficulty.added_to(plain_title)
   choices = puzzle.lineup.choices
   map_bottom = map_top + puzzle.ground.depth()
   var parts: List<Html> = [
     svg.heading(title, task),
-    map(puzzle),
+    map(puzzle, labeling),
     map_art.compass(vec2(margin + content_width - 8.0, map_top - 14.0), vec2(0.0, -1.0)),
     legend(map_bottom + 17.0),
   ]
@@ -140,5 +141,5 @@ pub fn draw(puzzle: Puzzle) -> Text {
     )
   }
 
-  svg.page(title, parts, grid.bottom(choices.size), footer: puzzle.command())
+  svg.page(title, parts, grid.bottom(choices.size), footer: puzzle.command(labeling))
 }
