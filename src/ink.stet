@@ -6,14 +6,16 @@ import ./terrain { Level, Place }
 
 // These are all in pixels.
 pub const light_width = 0.7
-const heavy_width = 1.4
+pub const heavy_width = 1.4
 const min_gap = 0.5      // of bare paper between two lines
 const bend_length = 4.0  // Two parts of a line that are this near along it are just a bend.
 pub const finish_radius = 3.6
 pub const finish_width = 1.8
 
 // As on most maps, every fifth contour is heavier.
-pub fn is_heavy(level: Level) -> Bool { level % 5 == 0 }
+pub const heavy_every = 5
+
+pub fn is_heavy(level: Level) -> Bool { level % heavy_every == 0 }
 
 pub fn contour_width(level: Level) -> F64 {
   if is_heavy(level) { heavy_width } else { light_width }

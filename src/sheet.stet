@@ -2,6 +2,7 @@
 import markup
 import vectors { vec2 }
 import ./chart { Chart }
+import ./ink
 import ./lineup
 import ./map_art
 import ./puzzle { Difficulty, Labeling, Puzzle }
@@ -73,6 +74,15 @@ fn help_legend(top: F64) -> Html {
   ])
 }
 
+// The part of the legend that a pupil needs to count from the heavy contours.
+fn heavy_legend(at: Place) -> Html {
+  font = Font { size: 10.0, color: svg.faint_ink }
+  svg.group("legend", at, [
+    svg.line([vec2(0.0, -3.5), vec2(22.0, -3.5)], map_art.brown, ink.heavy_width),
+    svg.text(vec2(28.0, 0.0), "heavy contours are {level_meters(ink.heavy_every)} m apart", font),
+  ])
+}
+
 fn answer_blanks(trail_count: Int, top: F64) -> Html {
   blanks = List.filled_by(trail_count, i => {
     left = content_width * F64(i) / F64(trail_count)
@@ -123,6 +133,12 @@ pub fn draw(puzzle: Puzzle, labeling: Labeling) -> Text {
   ]
 
   if difficulty is :easy { parts.push(help_legend(map_bottom + 17.0)) }
+
+  // An easy sheet's help fills the legend's row, so there this goes below it.
+  if labeling is :heavy {
+    offset = if difficulty is :easy { vec2(110.0, 30.0) } else { vec2(348.0, 17.0) }
+    parts.push(heavy_legend(vec2(margin, map_bottom) + offset))
+  }
 
   // The blanks move up to make room for the note, so that the page is no taller.
   if difficulty is :hard {
