@@ -7,9 +7,9 @@ import xml.etree.ElementTree as ElementTree
 INTERVAL = 20
 
 
-def make_pages(seed, trail_count, decoy_count, difficulty="normal"):
+def make_pages(seed, trail_count, decoy_count, difficulty="normal", labels="all"):
     """Returns a puzzle's sheet and its key."""
-    options = f"--seed {seed} --trails {trail_count} --decoys {decoy_count} --difficulty {difficulty}"
+    options = f"--seed {seed} --trails {trail_count} --decoys {decoy_count} --difficulty {difficulty} --labels {labels}"
     print(options, flush=True)
     sheet, key = f"sheet-{os.getpid()}.svg", f"key-{os.getpid()}.svg"
     subprocess.run([os.environ["PROGRAM"], *options.split(), "--out", sheet, "--key", key], check=True)

@@ -1,0 +1,136 @@
+#!/usr/bin/env python3
+"""Sets each sheet with --labels heavy beside its fully labeled one, and counts its contours from the SVG alone.
+
+Give it a number to try that many seeds at each size.
+"""
+import sys
+import xml.etree.ElementTree as ElementTree
+from functools import cache
+from multiprocessing import Pool
+
+from easy import check_tints, written
+from pages import INTERVAL, groups, lines, make_pages, pairs, texts, transform
+from solve import crossings, distance, read_labels, side
+
+FRAME = [(0.001, 0.001), (727.999, 0.001), (727.999, 439.999), (0.001, 439.999), (0.001, 0.001)]
+LETTER_WIDTH = 4.7  # pixels, a little over the mean in the legend's lines
+
+
+def without_labeling(page):
+    """Returns a page's SVG without all that --labels may change."""
+    page = ElementTree.fromstring(ElementTree.tostring(page).replace(b" --labels heavy --check", b" --check"))
+    notes = [part for part in groups(page, "legend") if texts(part) == ["heavy contours are 100 m apart"]]
+    parents = {child: parent for parent in page.iter() for child in parent}
+    for node in groups(page, "label") + notes + page.findall(".//{*}clipPath"):
+        parents[node].remove(node)
+    return ElementTree.tostring(page)
+
+
+def boxes(group):
+    """Yields the left, top, right and bottom of each line, tag and text in a legend or a row of blanks."""
+    left, top = transform(group)
+    for node in group:
+        x, y = left + float(node.get("x", 0)), top + float(node.get("y", 0))
+        if node.tag.endswith("text"):
+            width = LETTER_WIDTH * len(node.text)
+            x -= width * {"start": 0, "middle": 0.5, "end": 1}[node.get("text-anchor")]
+            yield x, y - 9, x + width, y + 3
+        elif node.tag.endswith("rect"):
+            yield x, y, x + float(node.get("width")), y + float(node.get("height"))
+    for xs, ys in (zip(*line) for line in lines(group)):
+        yield left + min(xs), top + min(ys), left + max(xs), top + max(ys)
+
+
+def check_legend(sheet):
+    *others, note = groups(sheet, "legend")
+    assert texts(note) == ["heavy contours are 100 m apart"]
+    for left, top, right, bottom in boxes(note):
+        for box in (box for other in others + groups(sheet, "blanks") for box in boxes(other)):
+            assert right < box[0] or bottom < box[1] or box[2] < left or box[3] < top, "the legend is crowded"
+
+
+def find_regions(contours):
+    """Returns, for each side of each contour, the sides that face the same region. It walks around the map's
+    edge, and across each ring."""
+    regions = {(index, bank): {(index, bank)} for index in range(len(contours)) for bank in (False, True)}
+    middles = [sum(y for _, y in ring) / len(ring) for ring in contours if ring[0] == ring[-1]]
+    for path in [FRAME] + [[(-1, y), (729, y)] for y in middles]:
+        met = []
+        for a, b in pairs(path):
+            for index, place in crossings([a, b], contours):
+                piece = min(pairs(contours[index]), key=lambda piece: distance(*piece, place))
+                met.append((index, side(*piece, b) > 0))
+        for left, (index, beyond) in pairs(met):
+            region = regions[left] | regions[index, not beyond]
+            regions.update(dict.fromkeys(region, region))
+    assert len({frozenset(region) for region in regions.values()}) == len(contours) + 1
+    return regions
+
+
+def possible_heights(drawn, regions, labeled, asked):
+    """Returns every height that each asked contour has on some mountain that would be printed just like this."""
+    contours, is_heavy = lines(drawn), [float(line.get("stroke-width")) > 1 for line in drawn]
+    insides = [sum(side((0, 0), *piece) for piece in pairs(line)) > 0 for line in contours]
+
+    def looks_right(index, height, upper):
+        is_hollow = contours[index][0] == contours[index][-1] and upper != insides[index]
+        return not is_hollow and (height % 100 == 0) == is_heavy[index] and labeled.get(index, height) == height
+
+    @cache
+    def fits_beyond(index, bank, floor):
+        """Whether the region on this side of a contour can lie just above `floor`, with all that's past it."""
+        return all(
+            (looks_right(other, floor, near) and fits_beyond(other, not near, floor - INTERVAL))
+            or (looks_right(other, floor + INTERVAL, not near) and fits_beyond(other, not near, floor + INTERVAL))
+            for other, near in regions[index, bank] - {(index, bank)}
+        )
+
+    def fits(index, height, upper):
+        return (
+            looks_right(index, height, upper)
+            and fits_beyond(index, upper, height)
+            and fits_beyond(index, not upper, height - INTERVAL)
+        )
+
+    heights = range(0, 6000, INTERVAL)
+    return {i: [height for height in heights if fits(i, height, False) or fits(i, height, True)] for i in asked}
+
+
+def check_counting(sheet, full_sheet):
+    """Checks that each crossed contour's height can be counted, and that no thin label could be spared."""
+    [drawn] = groups(sheet, "contours")
+    contours = lines(drawn)
+    regions, labeled, heights = find_regions(contours), read_labels(sheet, contours), read_labels(full_sheet, contours)
+    crossed = {index for trail in groups(sheet, "trail") for index, _ in crossings(lines(trail)[0], contours)}
+    truth = {index: [heights[index]] for index in crossed}
+    assert possible_heights(drawn, regions, labeled, crossed) == truth, "a height has to be guessed"
+
+    thin = {index for index, height in labeled.items() if height % 100}
+    assert thin <= crossed and len(groups(sheet, "label")) == len(heavy_labels(sheet)) + len(thin)
+    for spared in thin:
+        others = {index: height for index, height in labeled.items() if index != spared}
+        assert possible_heights(drawn, regions, others, crossed) != truth, "a thin label isn't needed"
+
+
+def heavy_labels(sheet):
+    return written(label for label in groups(sheet, "label") if int(texts(label)[0]) % 100 == 0)
+
+
+def check_sheet(*options):
+    (sheet, key), (full_sheet, full_key) = make_pages(*options, "heavy"), make_pages(*options)
+    assert ElementTree.tostring(key).replace(b" --labels heavy", b"") == ElementTree.tostring(full_key)
+    assert without_labeling(sheet) == without_labeling(full_sheet), "more has changed than the labels"
+    assert heavy_labels(sheet) == heavy_labels(full_sheet)
+    assert set(written(groups(sheet, "label"))) <= set(written(groups(full_sheet, "label")))
+    check_legend(sheet)
+    check_counting(sheet, full_sheet)
+    if groups(sheet, "tints"):
+        check_tints(sheet)  # This also finds a gap that has lost its label.
+
+
+if __name__ == "__main__":
+    seeds = range(int(sys.argv[1]) if len(sys.argv) > 1 else 5)
+    kinds = [(2, 0, "normal"), (4, 5, "normal"), (4, 5, "easy"), (3, 6, "hard")]
+    sheets = [(1, 5, 10, "easy"), (10, 5, 6, "hard"), (16, 4, 5, "normal")]
+    with Pool(4) as pool:
+        pool.starmap(check_sheet, sheets + [(seed, *kind) for kind in kinds for seed in seeds], chunksize=1)
