@@ -15,6 +15,10 @@ const band_count = max_height / interval + 1
 data Line { sides: Sides, is_heavy: Bool, is_ring: Bool, label: Level? }
 
 fn as_seen(contours: [Contour], sides: [Sides], labels: [Label]) -> List<Line> {
+  require sides.size == contours.size
+
+  claim never panics
+
   List.filled_by(contours.size, i => Line {
     sides: sides[i],
     is_heavy: is_heavy(contours[i].level),
@@ -31,24 +35,82 @@ fn Line.allows(self, outer: Band, inner: Band) -> Bool {
     and (@label is none or @label == level)
 }
 
+// A reading gives each region a band. It fits if that mountain would be printed just like this one.
+spec fn fits(lines: [Line], reading: [Band]) -> Bool {
+  reading.size == lines.size + 1
+    and (every band in reading { 0 <= band < band_count })
+    and every line in lines {
+      line.sides.outer < reading.size
+        and line.sides.inner < reading.size
+        and line.allows(reading[line.sides.outer], reading[line.sides.inner])
+    }
+}
+
+spec fn reads_right(lines: [Line], reading: [Band], crossing: Crossing) -> Bool {
+  lines.get(crossing.contour) is some(line)
+    and reading.get(line.sides.outer) is some(outer)
+    and reading.get(line.sides.inner) is some(inner)
+    and max(outer, inner) == crossing.level
+}
+
+// Whether every reading that fits gives each crossing its true height, so that nobody has to guess.
+spec fn leave_no_doubt(lines: [Line], crossings: [Crossing]) -> Bool {
+  every reading: List<Band> {
+    if fits(lines, reading) {
+      every crossing in crossings { reads_right(lines, reading, crossing) }
+    }
+  }
+}
+
+spec fn covers_readings(possible: [Set<Band>], lines: [Line]) -> Bool {
+  possible.size == lines.size + 1 and every reading: List<Band> {
+    if fits(lines, reading) {
+      every region, band in reading { possible[region].has(band) }
+    }
+  }
+}
+
+fn all_bands() -> Set<Band> {
+  claim every band in 0..band_count { result.has(band) }
+
+  var bands = Set<Band>()
+  for band in 0..band_count { bands.add(band) }
+  bands
+}
+
+// Rules out each band on one side of the line that goes with no band on the other.
+fn Line.narrow(self, edit outers: Set<Band>, edit inners: Set<Band>) {
+  claim every outer in old outers {
+    every inner in old inners {
+      if @allows(outer, inner) { outers.has(outer) and inners.has(inner) }
+    }
+  }
+
+  outers.retain(
+    outer => [outer - 1, outer + 1].any(inner => inners.has(inner) and @allows(outer, inner))
+  )
+  inners.retain(
+    inner => [inner - 1, inner + 1].any(outer => outers.has(outer) and @allows(outer, inner))
+  )
+}
+
 // Returns the bands that each region could lie in, for all that the lines show.
 fn possible_bands(lines: [Line]) -> List<Set<Band>> {
-  var possible = List.filled(lines.size + 1, Set.of(List.filled_by(band_count, band => band)))
+  claim covers_readings(result, lines)
+
+  var possible = List.filled(lines.size + 1, all_bands())
   loop {
+    invariant covers_readings(possible, lines)
+
     before = possible.sum(bands => bands.size)
     for line in lines {
-      possible.edit_two(line.sides.outer, line.sides.inner, (outers, inners) => {
-        outers.retain(
-          outer => [outer - 1, outer + 1].any(
-            inner => inners.has(inner) and line.allows(outer, inner)
-          )
-        )
-        inners.retain(
-          inner => [inner - 1, inner + 1].any(
-            outer => outers.has(outer) and line.allows(outer, inner)
-          )
-        )
-      })
+      invariant covers_readings(possible, lines)
+
+      possible.edit_two(
+        line.sides.outer,
+        line.sides.inner,
+        (outers, inners) => line.narrow(edit outers, edit inners),
+      )
     }
 
     if possible.sum(bands => bands.size) == before { return possible }
@@ -57,6 +119,8 @@ fn possible_bands(lines: [Line]) -> List<Set<Band>> {
 
 // Whether the lines leave each crossing no height but its own.
 fn can_count(lines: [Line], crossings: [Crossing]) -> Bool {
+  claim if result { leave_no_doubt(lines, crossings) }
+
   possible = possible_bands(lines)
   crossings.all(crossing => {
     line = lines[crossing.contour]
@@ -74,10 +138,33 @@ pub fn needed_labels(
   labels: [Label],
   crossings: [Crossing],
 ) -> List<Label> {
+  require sides.size == contours.size
+  proved require every label in labels {
+    label.contour < contours.size and label.level == contours[label.contour].level
+  }
+
+  proved require every crossing in crossings {
+    any label in labels {
+      label.contour == crossing.contour and label.level == crossing.level
+    }
+  }
+
+  claim identical(
+    result.filter(label => is_heavy(label.level)),
+    labels.filter(label => is_heavy(label.level)),
+  )
+  claim every label in result {
+    any given in labels { identical(label, given) }
+  }
+
+  claim leave_no_doubt(as_seen(contours, sides, result), crossings)
+
   var kept = labels.filter(
     label => is_heavy(label.level) or crossings.any(crossing => crossing.contour == label.contour)
   )
   for i in reverse 0..kept.size {
+    invariant leave_no_doubt(as_seen(contours, sides, kept), crossings)
+
     if is_heavy(kept[i].level) { continue }
     others = kept[..i].list() + kept[i + 1..].list()
     if can_count(as_seen(contours, sides, others), crossings) { kept = others }
