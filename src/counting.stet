@@ -149,6 +149,7 @@ pub fn needed_labels(
     }
   }
 
+  // The heavy contours keep all their labels, and no label is added or moved.
   claim identical(
     result.filter(label => is_heavy(label.level)),
     labels.filter(label => is_heavy(label.level)),
@@ -163,6 +164,7 @@ pub fn needed_labels(
     label => is_heavy(label.level) or crossings.any(crossing => crossing.contour == label.contour)
   )
   for i in reverse 0..kept.size {
+    // Every crossed contour starts with a label, and one only goes if the rest leave no doubt.
     invariant leave_no_doubt(as_seen(contours, sides, kept), crossings)
 
     if is_heavy(kept[i].level) { continue }
