@@ -35,3 +35,40 @@
 5. **A failed run can replace the key and leave the old sheet.** After `-s 1 -o S.svg -k K.svg`, the
    command `-s 2 -o missing/S.svg -k K.svg` exits with 3, but K.svg is now seed 2's key. NOTES.md
    gives that order, and the old sheet's foot makes its key again.
+
+## 2027-01-09, a second look
+**No bug found.** This looked where the review above didn't, and used the program that `stet release`
+makes.
+
+### What I tried
+- About 21,000 sheets with their keys, at every size and difficulty, some with 64-bit seeds. None
+  failed or panicked. The slowest took about 6 s on an idle machine.
+- Measuring what could hide or be mistaken for something else, on 7,500 of them. No label covered
+  another contour, and no two of a key's links met. Paper always showed where a trail crosses a
+  contour and comes straight back. Every name tag was nearer to its own start than to another trail.
+- The answers' letters and the mix of decoys on those 7,500. No letter or trail is favored.
+- 500 mixed commands against the program from before `--labels`. Both pages had the same bytes.
+- Printing both pages of seven kinds of puzzle to PDF in a browser. Each came out as one page.
+- Killing 150 runs at different moments, 40 runs at once to the same files, and a limit on file size.
+  No page was left cut short. A private key stayed private when it was replaced.
+- Long and non-UTF-8 file names, `..` after a link, and options with one dash or a typeset one.
+
+### For the owner to decide
+1. **An old sheet's foot can give another puzzle's key, with no warning.** README.md's Limits says
+   so, but not how often. Of seeds 0 to 199, 59 make a different default puzzle today than at commit
+   bb7f285, whose feet have no `--check`. For `--seed 5 --trails 4 --decoys 5`, the old answers are F,
+   E, D and C. Today's key says A, F, B and H, and has the same mountain, so it's easy to trust.
+2. **The key can call the summit a ridge.** With `--seed 228`, Lynx walks across the mountain's
+   highest ring, 2860 m. The key writes "ridge" there, though a pupil is expected to know that a ring
+   is a hilltop. About 4 of 2,200 shaded stretches were like that. NOTES.md says that a pass counts as
+   a valley or a ridge, but says nothing of a hilltop.
+3. **A trail may cross only two different contours.** NOTES.md says "at least seven contours", which
+   holds only if repeats count. With `--seed 22`, Lynx's eight crossings are all at 2160 m or 2180 m.
+   Of seeds 0 to 699, 20 have such a trail.
+4. **Two look-alikes can be told apart with no map.** README.md's Limits names both clues. The one
+   that climbs less in all was false in all of 2,200 pairs, but by only about 3 m, which takes
+   measuring. A sharp corner where the two part can be seen by eye. In nearly half of the pairs, one
+   curve's corner is over 20 degrees sharper, and that curve was false 61% of the time, or 64% on
+   hard sheets.
+5. **The largest key is hard to read on A4.** With `-t 5 -d 10` it's 464 mm tall, so scaling it to
+   fit leaves its heights under 4 points high.
