@@ -322,3 +322,12 @@ test "only with --labels heavy does the legend say how far apart the heavy conto
     expect page.contains(">contours every 20 m, with heights in meters<")
   })
 }
+
+test "with --labels heavy, the legend says that a closed ring is a hilltop" with scenarios {
+  with_tool(() => {
+    options = "--seed 3 --trails 4 --decoys 5{each("", " --difficulty easy")} --labels heavy"
+    expect run_command("{options} --check 687550 --out sheet.svg --key key.svg") == CommandResult {}
+    page = read_file("sheet.svg") else panic("it was saved")
+    expect page.contains(">a closed ring is a hilltop<") and page.contains("size: 210mm 297mm")
+  })
+}
