@@ -14,12 +14,13 @@ from solve import crossings, distance, read_labels, side
 
 FRAME = [(0.001, 0.001), (727.999, 0.001), (727.999, 439.999), (0.001, 439.999), (0.001, 0.001)]
 LETTER_WIDTH = 4.7  # pixels, a little over the mean in the legend's lines
+HEAVY_RULE, RING_RULE = "heavy contours are 100 m apart", "a closed ring is a hilltop"
 
 
 def without_labeling(page):
     """Returns a page's SVG without all that --labels may change."""
     page = ElementTree.fromstring(ElementTree.tostring(page).replace(b" --labels heavy --check", b" --check"))
-    notes = [part for part in groups(page, "legend") if texts(part) == ["heavy contours are 100 m apart"]]
+    notes = [part for part in groups(page, "legend") if texts(part) in ([HEAVY_RULE], [RING_RULE])]
     parents = {child: parent for parent in page.iter() for child in parent}
     for node in groups(page, "label") + notes + page.findall(".//{*}clipPath"):
         parents[node].remove(node)
@@ -42,11 +43,13 @@ def boxes(group):
 
 
 def check_legend(sheet):
-    *others, note = groups(sheet, "legend")
-    assert texts(note) == ["heavy contours are 100 m apart"]
-    for left, top, right, bottom in boxes(note):
-        for box in (box for other in others + groups(sheet, "blanks") for box in boxes(other)):
-            assert right < box[0] or bottom < box[1] or box[2] < left or box[3] < top, "the legend is crowded"
+    parts = groups(sheet, "legend")
+    for rule in (HEAVY_RULE, RING_RULE):
+        [note] = [part for part in parts if texts(part) == [rule]]
+        others = [part for part in parts + groups(sheet, "blanks") if part is not note]
+        for left, top, right, bottom in boxes(note):
+            for box in (box for other in others for box in boxes(other)):
+                assert right < box[0] or bottom < box[1] or box[2] < left or box[3] < top, "the legend is crowded"
 
 
 def find_regions(contours):
@@ -67,14 +70,19 @@ def find_regions(contours):
     return regions
 
 
-def possible_heights(drawn, regions, labeled, asked):
-    """Returns every height that each asked contour has on some mountain that would be printed just like this."""
+def possible_heights(drawn, regions, told, labeled, asked):
+    """Returns every height that each asked contour has on some mountain that would be printed just like this.
+    It knows no rule about rings or heavy lines but those that it's told."""
     contours, is_heavy = lines(drawn), [float(line.get("stroke-width")) > 1 for line in drawn]
     insides = [sum(side((0, 0), *piece) for piece in pairs(line)) > 0 for line in contours]
 
     def looks_right(index, height, upper):
         is_hollow = contours[index][0] == contours[index][-1] and upper != insides[index]
-        return not is_hollow and (height % 100 == 0) == is_heavy[index] and labeled.get(index, height) == height
+        return (
+            not (RING_RULE in told and is_hollow)
+            and not (HEAVY_RULE in told and (height % 100 == 0) != is_heavy[index])
+            and labeled.get(index, height) == height
+        )
 
     @cache
     def fits_beyond(index, bank, floor):
@@ -103,13 +111,14 @@ def check_counting(sheet, full_sheet):
     regions, labeled, heights = find_regions(contours), read_labels(sheet, contours), read_labels(full_sheet, contours)
     crossed = {index for trail in groups(sheet, "trail") for index, _ in crossings(lines(trail)[0], contours)}
     truth = {index: [heights[index]] for index in crossed}
-    assert possible_heights(drawn, regions, labeled, crossed) == truth, "a height has to be guessed"
+    told = {text for part in groups(sheet, "legend") for text in texts(part)}
+    assert possible_heights(drawn, regions, told, labeled, crossed) == truth, "a height has to be guessed"
 
     thin = {index for index, height in labeled.items() if height % 100}
     assert thin <= crossed and len(groups(sheet, "label")) == len(heavy_labels(sheet)) + len(thin)
     for spared in thin:
         others = {index: height for index, height in labeled.items() if index != spared}
-        assert possible_heights(drawn, regions, others, crossed) != truth, "a thin label isn't needed"
+        assert possible_heights(drawn, regions, told, others, crossed) != truth, "a thin label isn't needed"
 
 
 def heavy_labels(sheet):
@@ -122,8 +131,8 @@ def check_sheet(*options):
     assert without_labeling(sheet) == without_labeling(full_sheet), "more has changed than the labels"
     assert heavy_labels(sheet) == heavy_labels(full_sheet)
     assert set(written(groups(sheet, "label"))) <= set(written(groups(full_sheet, "label")))
-    check_legend(sheet)
     check_counting(sheet, full_sheet)
+    check_legend(sheet)
     if groups(sheet, "tints"):
         check_tints(sheet)  # This also finds a gap that has lost its label.
 
@@ -131,6 +140,6 @@ def check_sheet(*options):
 if __name__ == "__main__":
     seeds = range(int(sys.argv[1]) if len(sys.argv) > 1 else 5)
     kinds = [(2, 0, "normal"), (4, 5, "normal"), (4, 5, "easy"), (3, 6, "hard")]
-    sheets = [(1, 5, 10, "easy"), (10, 5, 6, "hard"), (16, 4, 5, "normal")]
+    sheets = [(1, 5, 10, "easy"), (10, 5, 6, "hard"), (16, 4, 5, "normal"), (1, 2, 2, "hard"), (10, 4, 5, "hard")]
     with Pool(4) as pool:
         pool.starmap(check_sheet, sheets + [(seed, *kind) for kind in kinds for seed in seeds], chunksize=1)
