@@ -1,20 +1,15 @@
 # Notes
 
 ## Open questions
-- Should a thin contour ever keep its label with `--labels heavy`? The ticket takes them all off. But
-  on about one map in four, a trail crosses a contour whose height can't be counted from the heavy
-  ones: with `--seed 2`, one could be 2060 m or 2080 m. Rule 4 forbids that guess, so such a map keeps
-  just the thin labels that settle it.
-- May a pupil be expected to know that a closed ring is a hilltop? That's assumed, since it's so on
-  real maps and on all of these, but the sheet doesn't say it. If not, nearly half of the maps would
-  need a thin label.
+None.
 
 ## Rules that must always hold
 1. Contours never cross or touch, at the width that they're drawn.
 2. Neighboring contours differ by one fixed interval, or are at the same height. None is skipped.
 3. Each trail matches exactly one profile by the contours that it crosses, and the key names that one.
 4. I can rule out every decoy from what's printed. I never have to guess a contour's height, or
-   whether a line just reaches a contour or just misses it.
+   whether a line just reaches a contour or just misses it. I need to know nothing about rings that
+   the sheet doesn't say.
 5. The key links every crossing on the map to the same crossing on the right profile.
 6. The sheet doesn't give the answers away. That's about what a pupil sees at a glance, and not
    what measuring finds.
@@ -49,7 +44,8 @@
   that are more than 4 pixels apart along it. Nearer parts are a bend, whose ink may overlap.
   As much shows between a contour and the mark at a trail's start or finish.
 - Every trail is 2 km long, and a sheet's profiles share one scale, so size is no clue.
-- Trails don't meet. Each crosses at least seven contours, and at least one valley or ridge.
+- Trails don't meet. Each has at least seven crossings, counting repeats of one contour, and crosses
+  at least one valley or ridge.
 - A dip or a rise only counts as a valley or a ridge if it's away from the trail's bends, and a
   straight shortcut between the crossings on either side would dip or rise too, by at least 2 m.
   A pass counts too, as whichever the walk makes it look like.

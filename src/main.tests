@@ -312,13 +312,13 @@ test "any other word for --labels is a wrong option, and it has no short form" w
   })
 }
 
-test "only with --labels heavy does the legend say how far apart the heavy contours are"
-    with scenarios {
+test "only with --labels heavy does the legend give the rules for counting" with scenarios {
   with_tool(() => {
     labeling = each("all", "heavy")
     page =
       run_command("-s 1 -t 2 --difficulty {each(Difficulty.all).name} --labels {labeling}").stdout
     expect page.contains(">heavy contours are 100 m apart<") == (labeling == "heavy")
+    expect page.contains(">a closed ring is a hilltop<") == (labeling == "heavy")
     expect page.contains(">contours every 20 m, with heights in meters<")
   })
 }

@@ -1,10 +1,12 @@
 // Draws the practice sheet.
 import markup
+import math { tau }
 import vectors { vec2 }
 import ./chart { Chart }
 import ./ink
 import ./lineup
 import ./map_art
+import ./mountain { direction }
 import ./puzzle { Difficulty, Labeling, Puzzle }
 import ./profile { Profile }
 import ./svg { Font, content_width, margin }
@@ -83,6 +85,17 @@ fn heavy_legend(at: Place) -> Html {
   ])
 }
 
+// The part of the legend that says which way a ring's slope goes. Its sample is an oval, so that
+// nobody takes it for the mark at a trail's finish.
+fn ring_legend(at: Place) -> Html {
+  font = Font { size: 10.0, color: svg.faint_ink }
+  oval = List.filled_by(25, i => vec2(6.0, -3.5) + vec2(6.0, 3.0) * direction(tau * F64(i) / 24.0))
+  svg.group("legend", at, [
+    svg.line(oval, map_art.brown, ink.light_width),
+    svg.text(vec2(16.0, 0.0), "a closed ring is a hilltop", font),
+  ])
+}
+
 fn answer_blanks(trail_count: Int, top: F64) -> Html {
   blanks = List.filled_by(trail_count, i => {
     left = content_width * F64(i) / F64(trail_count)
@@ -134,10 +147,17 @@ pub fn draw(puzzle: Puzzle, labeling: Labeling) -> Text {
 
   if difficulty is :easy { parts.push(help_legend(map_bottom + 17.0)) }
 
-  // An easy sheet's help fills the legend's row, so there this goes below it.
+  // An easy sheet's help fills the legend's row, so there both of these go below it. Otherwise just
+  // the second does, high enough to clear a hard sheet's blanks.
   if labeling is :heavy {
-    offset = if difficulty is :easy { vec2(110.0, 30.0) } else { vec2(348.0, 17.0) }
-    parts.push(heavy_legend(vec2(margin, map_bottom) + offset))
+    (heavy_at, ring_at) = if difficulty is :easy {
+      (vec2(110.0, 30.0), vec2(342.0, 30.0))
+    } else {
+      (vec2(348.0, 17.0), vec2(0.0, 29.2))
+    }
+
+    parts.push(heavy_legend(vec2(margin, map_bottom) + heavy_at))
+    parts.push(ring_legend(vec2(margin, map_bottom) + ring_at))
   }
 
   // The blanks move up to make room for the note, so that the page is no taller.
