@@ -1,7 +1,9 @@
 // These tests run the real main on a simulated machine.
-import server/scenarios { CommandResult, read_file, run_command, write_file }
+import server/scenarios { CommandResult, main_host, read_file, run_command, write_file }
 
 fn with_tool(scene: fn()) { scenarios.run(main, autostart: false, files: [], scene) }
+
+fn all_files() -> Map<Text, List<u8>> { main_host().edit_disk(disk => disk.files) }
 
 test "a seed always makes the same sheet, whether it's printed or saved" with scenarios {
   with_tool(() => {
@@ -329,5 +331,24 @@ test "with --labels heavy, the legend says that a closed ring is a hilltop" with
     expect run_command("{options} --check 687550 --out sheet.svg --key key.svg") == CommandResult {}
     page = read_file("sheet.svg") else panic("it was saved")
     expect page.contains(">a closed ring is a hilltop<") and page.contains("size: 210mm 297mm")
+  })
+}
+
+test "a sheet that can't be saved leaves my old key" with scenarios {
+  with_tool(() => {
+    write_file("key.svg", "my old key\n")
+    failed = run_command("--seed 2 --out missing/sheet.svg --key key.svg")
+    expect failed.exit_code == 3 and failed.stdout == ""
+    expect failed.stderr.contains("missing/sheet.svg")
+    expect read_file("key.svg") == "my old key\n"
+  })
+}
+
+test "a sheet that can't be saved leaves no new key" with scenarios {
+  with_tool(() => {
+    write_file("pages/old.svg", "my old sheet\n")
+    failed = run_command("--seed 2 --out pages --key key.svg")
+    expect failed.exit_code == 3 and failed.stdout == "" and failed.stderr.contains("pages")
+    expect all_files() == Map.of_pairs([("pages/old.svg", copy "my old sheet\n".bytes)])
   })
 }
