@@ -1,4 +1,5 @@
 // These tests run the real main on a simulated machine.
+import file_trees
 import server/scenarios { CommandResult, main_host, read_file, run_command, write_file }
 
 fn with_tool(scene: fn()) { scenarios.run(main, autostart: false, files: [], scene) }
@@ -350,5 +351,63 @@ test "a sheet that can't be saved leaves no new key" with scenarios {
     failed = run_command("--seed 2 --out pages --key key.svg")
     expect failed.exit_code == 3 and failed.stdout == "" and failed.stderr.contains("pages")
     expect all_files() == Map.of_pairs([("pages/old.svg", copy "my old sheet\n".bytes)])
+  })
+}
+
+// Returns the files that a small puzzle's run finds, in each way that it could.
+fn each_start() -> Map<Text, List<u8>> {
+  names = each<List<Text>>([], ["sheet.svg"], ["key.svg"], ["sheet.svg", "key.svg"])
+  Map.of(names, name => (name, concat(["my old {name}"])))
+}
+
+test "whichever call to the disk fails, a run writes both pages or leaves both as they were"
+    with scenarios {
+  set_time_limit(120s)
+  with_tool(() => {
+    command = "-s 1 -t 2 -d 0 --key key.svg{each(" --out sheet.svg", "")}"
+    before = each_start()
+    main_host().edit_disk(disk => { disk.files = before })
+    whole = run_command(command)
+    after = all_files()
+    expect whole.exit_code == 0 and after != before
+
+    var calls_first = 0
+    while main_host().edit_disk(disk => disk.failing_calls.is_empty()) {
+      main_host().edit_disk(disk => {
+        disk.files = before
+        disk.failing_calls = [calls_first]
+      })
+
+      ended = run_command(command)
+      expect ended == whole or ended.exit_code == 3
+
+      // If the disk fails as `io.save` makes or removes its hidden draft, that may stay.
+      var left = all_files()
+      left.retain((name, _) => not file_trees.is_unfinished(name))
+      expect left == if ended == whole { after } else { before }
+      calls_first += 1
+    }
+
+    expect calls_first > 10
+  })
+}
+
+test "with room for only part of its pages, a run prints nothing and leaves every file as it was"
+    with scenarios {
+  with_tool(() => {
+    command = "-s 1 -t 2 -d 0 --key key.svg{each(" --out sheet.svg", "")}"
+    expect run_command(command).exit_code == 0
+    needed = all_files().values().sum(bytes => bytes.size)
+    before = each_start()
+    for room in [0, needed / 4, needed * 3 / 4, needed - 100] {
+      main_host().edit_disk(disk => {
+        disk.files = before
+        disk.free_bytes = room
+      })
+
+      failed = run_command(command)
+      expect failed.exit_code == 3 and failed.stdout == ""
+      expect all_files() == before
+    }
   })
 }
