@@ -28,6 +28,8 @@ None.
     sheets.
 13. Without `--labels heavy`, every page is byte for byte what it was before that option, unless a
     ticket asks for a change.
+14. A run that fails never leaves me one puzzle's sheet beside another's key. If either page can't be
+    written, both named files are as they were, within README.md's limit.
 
 ## Other rules
 - Contours are 20 m apart, and every fifth is heavier, except on a hard sheet's profiles. The map has
@@ -72,5 +74,7 @@ None.
   The seed and the difficulty don't count. Nor do the trails' names and colors, or where the labels
   sit.
 - With `--check`, a seed that gives no fair puzzle still exits with 1, and writes nothing.
-- The key is saved before the sheet, and no sheet is written if that fails. Both replace an existing
-  file, and they can't go to the same file or pipe, even by a link or by redirecting the output.
+- Both pages replace an existing file, and they can't go to the same file or pipe, even by a link or
+  by redirecting the output.
+- With two files, the key takes its place first. If just one page goes to a file, it takes its place
+  once the other has been printed, so a reader that stops early, as `head` does, means no file.

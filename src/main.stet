@@ -3,6 +3,7 @@ import file_details
 import io
 import ./check_code { CheckCode }
 import ./key
+import ./output { Page }
 import ./puzzle { DecoyCount, Difficulty, Labeling, Order, Puzzle, TrailCount }
 import ./sheet
 
@@ -57,13 +58,11 @@ fn Options.has_one_file_for_both(self) -> Bool {
   @key is some(file) and lead_to_one_file(file.path(), @out?.path() else "/dev/stdout")
 }
 
-// The key goes first, so that nobody is left with a sheet whose key couldn't be saved.
 fn write(made: Puzzle, options: Options) {
-  if options.key is some(file) {
-    io.save_or_print(file.path(), add => add(key.draw(made, options.labels)))
-  }
-
-  io.save_or_print(options.out?.path(), add => add(sheet.draw(made, options.labels)))
+  output.write(
+    sheet: Page { path: options.out?.path(), text: sheet.draw(made, options.labels) },
+    key: options.key.map(file => Page { path: file.path(), text: key.draw(made, options.labels) }),
+  )
 }
 
 fn main() -> u8 {
@@ -88,6 +87,12 @@ fn main() -> u8 {
     )
   }
 
-  write(made, options) catch e { return io.report(3, "contours: {e}") }
+  write(made, options) catch e {
+    return match e {
+      output.ReaderLeft(_) => 141  // Like any other tool, it ends quietly.
+      io.Error(failure) => io.report(3, "contours: {failure}")
+    }
+  }
+
   0
 }
