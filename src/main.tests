@@ -411,3 +411,13 @@ test "with room for only part of its pages, a run prints nothing and leaves ever
     }
   })
 }
+
+test "a height that depends on a line that runs into the frame gets one more label" with scenarios {
+  with_tool(() => {
+    (seed, code, thin) = each((3984, "946619", 2), (4438, "608104", 1))
+    options = "--seed {seed} --trails 4 --decoys 5 --labels heavy --check {code}"
+    expect run_command("{options} --out sheet.svg --key key.svg") == CommandResult {}
+    page = read_file("sheet.svg") else panic("it was saved")
+    expect labels_in(page).count(meters => meters % 100 != 0) == thin
+  })
+}
