@@ -3,6 +3,8 @@
 
 Give it a number to try that many seeds at each size.
 """
+import itertools
+import math
 import sys
 import xml.etree.ElementTree as ElementTree
 from functools import cache
@@ -10,11 +12,12 @@ from multiprocessing import Pool
 
 from easy import check_tints, written
 from pages import INTERVAL, groups, lines, make_pages, pairs, texts, transform
-from solve import crossings, distance, read_labels, side
+from solve import MIN_GAP, crossings, distance, read_label, read_labels, side
 
 FRAME = [(0.001, 0.001), (727.999, 0.001), (727.999, 439.999), (0.001, 439.999), (0.001, 0.001)]
 LETTER_WIDTH = 4.7  # pixels, a little over the mean in the legend's lines
 HEAVY_RULE, RING_RULE = "heavy contours are 100 m apart", "a closed ring is a hilltop"
+AT_THE_FRAME = [3984, 4438, 1122]  # seeds where a line that runs into the frame could change a height
 
 
 def without_labeling(page):
@@ -52,11 +55,39 @@ def check_legend(sheet):
                 assert right < box[0] or bottom < box[1] or box[2] < left or box[3] < top, "the legend is crowded"
 
 
+def depth(point):
+    """Returns how far inside the map's edge a point is."""
+    return round(min(*point, 728 - point[0], 440 - point[1]), 2)
+
+
+def is_ring(line):
+    return line[0] == line[-1] and depth(line[0]) > 0
+
+
+def ways_to_follow(line, width):
+    """Yields the lines that a pupil could take this one for. Wherever too little paper shows between it and the
+    frame, which is 1 wide, it may carry on or leave the map. The first way is the true one."""
+    if is_ring(line):
+        start = line.index(max(line, key=depth))
+        line = line[start:-1] + line[: start + 1]
+    runs = itertools.groupby(range(len(line)), lambda at: depth(line[at]) < round((width + 1) / 2 + MIN_GAP, 2))
+    stretches = [list(run) for is_near, run in runs if is_near]
+    meetings = [min(run, key=lambda at: depth(line[at])) for run in stretches if 0 < run[0] and run[-1] < len(line) - 1]
+    for count in range(len(meetings) + 1):
+        for exits in itertools.combinations(meetings, count):
+            moved = list(line)
+            for at in exits:
+                x, y = line[at]
+                moved[at] = min([(x, 0), (x, 440), (0, y), (728, y)], key=lambda edge: math.dist(edge, (x, y)))
+            parts = [moved[first : last + 1] for first, last in pairs([0, *exits, len(line) - 1])]
+            yield [parts[-1] + parts[0][1:], *parts[1:-1]] if exits and is_ring(line) else parts
+
+
 def find_regions(contours):
     """Returns, for each side of each contour, the sides that face the same region. It walks around the map's
     edge, and across each ring."""
     regions = {(index, bank): {(index, bank)} for index in range(len(contours)) for bank in (False, True)}
-    middles = [sum(y for _, y in ring) / len(ring) for ring in contours if ring[0] == ring[-1]]
+    middles = [sum(y for _, y in ring) / len(ring) for ring in contours if is_ring(ring)]
     for path in [FRAME] + [[(-1, y), (729, y)] for y in middles]:
         met = []
         for a, b in pairs(path):
@@ -70,14 +101,13 @@ def find_regions(contours):
     return regions
 
 
-def possible_heights(drawn, regions, told, labeled, asked):
+def possible_heights(contours, is_heavy, regions, told, labeled, asked):
     """Returns every height that each asked contour has on some mountain that would be printed just like this.
     It knows no rule about rings or heavy lines but those that it's told."""
-    contours, is_heavy = lines(drawn), [float(line.get("stroke-width")) > 1 for line in drawn]
     insides = [sum(side((0, 0), *piece) for piece in pairs(line)) > 0 for line in contours]
 
     def looks_right(index, height, upper):
-        is_hollow = contours[index][0] == contours[index][-1] and upper != insides[index]
+        is_hollow = is_ring(contours[index]) and upper != insides[index]
         return (
             not (RING_RULE in told and is_hollow)
             and not (HEAVY_RULE in told and (height % 100 == 0) != is_heavy[index])
@@ -104,21 +134,47 @@ def possible_heights(drawn, regions, told, labeled, asked):
     return {i: [height for height in heights if fits(i, height, False) or fits(i, height, True)] for i in asked}
 
 
-def check_counting(sheet, full_sheet):
-    """Checks that each crossed contour's height can be counted, and that no thin label could be spared."""
+def counters(sheet, full_sheet):
+    """Yields a function for each way to follow the map's lines, with the true way first. Given some of the full
+    sheet's labels, it says for each crossing whether they leave just its true height."""
     [drawn] = groups(sheet, "contours")
-    contours = lines(drawn)
-    regions, labeled, heights = find_regions(contours), read_labels(sheet, contours), read_labels(full_sheet, contours)
-    crossed = {index for trail in groups(sheet, "trail") for index, _ in crossings(lines(trail)[0], contours)}
-    truth = {index: [heights[index]] for index in crossed}
+    routes = [lines(trail)[0] for trail in groups(sheet, "trail")]
+    heights = read_labels(full_sheet, lines(drawn))
+    truth = [heights[index] for route in routes for index, _ in crossings(route, lines(drawn))]
     told = {text for part in groups(sheet, "legend") for text in texts(part)}
-    assert possible_heights(drawn, regions, told, labeled, crossed) == truth, "a height has to be guessed"
+    widths = [float(line.get("stroke-width")) for line in drawn]
 
-    thin = {index for index, height in labeled.items() if height % 100}
-    assert thin <= crossed and len(groups(sheet, "label")) == len(heavy_labels(sheet)) + len(thin)
-    for spared in thin:
-        others = {index: height for index, height in labeled.items() if index != spared}
-        assert possible_heights(drawn, regions, told, others, crossed) != truth, "a thin label isn't needed"
+    def counter(way):
+        contours = [part for parts in way for part in parts]
+        is_heavy = [width > 1 for width, parts in zip(widths, way) for _ in parts]
+        regions = find_regions(contours)
+        crossed = [index for route in routes for index, _ in crossings(route, contours)]
+        owners = {written([label])[0]: read_label(label, contours) for label in groups(full_sheet, "label")}
+
+        def settles(labels):
+            found = possible_heights(contours, is_heavy, regions, told, dict(map(owners.get, labels)), set(crossed))
+            return [found[index] == [height] for index, height in zip(crossed, truth, strict=True)]
+
+        return settles
+
+    return map(counter, itertools.product(*map(ways_to_follow, lines(drawn), widths)))
+
+
+def check_counting(sheet, full_sheet):
+    """Checks that each crossed contour's height can be counted, and that no thin label could be spared. It has to
+    be so whichever way the lines are followed at the frame, if the full sheet's labels would do that."""
+    ways = list(counters(sheet, full_sheet))
+    shown, full = (written(groups(page, "label")) for page in (sheet, full_sheet))
+
+    def sure_of(labels):
+        return [all(answers) for answers in zip(*(settles(labels) for settles in ways))]
+
+    most = sure_of(full)
+    assert all(ways[0](shown)), "a height has to be guessed"
+    assert sure_of(shown) == most, "a height depends on a line that runs into the frame"
+    for spared in set(shown) - set(heavy_labels(sheet)):
+        others = [label for label in shown if label != spared]
+        assert not all(ways[0](others)) or sure_of(others) != most, "a thin label isn't needed"
 
 
 def heavy_labels(sheet):
@@ -141,5 +197,6 @@ if __name__ == "__main__":
     seeds = range(int(sys.argv[1]) if len(sys.argv) > 1 else 5)
     kinds = [(2, 0, "normal"), (4, 5, "normal"), (4, 5, "easy"), (3, 6, "hard")]
     sheets = [(1, 5, 10, "easy"), (10, 5, 6, "hard"), (16, 4, 5, "normal"), (1, 2, 2, "hard"), (10, 4, 5, "hard")]
+    sheets += [(seed, 4, 5, "normal") for seed in AT_THE_FRAME]
     with Pool(4) as pool:
         pool.starmap(check_sheet, sheets + [(seed, *kind) for kind in kinds for seed in seeds], chunksize=1)

@@ -86,17 +86,18 @@ def check_marks(trail, group):
             assert distance(a, b, route[-1]) - radius > needed, f"a contour touches {route[-1]}"
 
 
+def read_label(label, contours):
+    """Returns the contour that a label is on, and its height."""
+    middle = transform(label)[:2]
+    [owner] = [index for index, contour in enumerate(contours) if any(math.dist(point, middle) < 4 for point in contour)]
+    return owner, int(texts(label)[0])
+
+
 def read_labels(sheet, contours):
     """Returns the height that's written on each labeled contour."""
     heights = {}
     for label in groups(sheet, "label"):
-        middle = transform(label)[:2]
-        [owner] = [
-            index
-            for index, contour in enumerate(contours)
-            if any(math.dist(point, middle) < 4 for point in contour)
-        ]
-        height = int(texts(label)[0])
+        owner, height = read_label(label, contours)
         assert height % INTERVAL == 0 and heights.setdefault(owner, height) == height
     return heights
 
