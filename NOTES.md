@@ -9,7 +9,8 @@ None.
 3. Each trail matches exactly one profile by the contours that it crosses, and the key names that one.
 4. I can rule out every decoy from what's printed. I never have to guess a contour's height, or
    whether a line just reaches a contour or just misses it. I need to know nothing about rings that
-   the sheet doesn't say.
+   the sheet doesn't say. Nor do I have to guess whether a line at the frame carries on, within
+   README.md's limit.
 5. The key links every crossing on the map to the same crossing on the right profile.
 6. The sheet doesn't give the answers away. That's about what a pupil sees at a glance, and not
    what measuring finds.
@@ -34,10 +35,13 @@ None.
 ## Other rules
 - Contours are 20 m apart, and every fifth is heavier, except on a hard sheet's profiles. The map has
   no closed hollows and no loops too small to make out.
-- With `--labels heavy`, a thin contour keeps a label only if a trail crosses it and the other labels
-  leave a crossed contour's height in doubt. It keeps just one, where it was. To count, a pupil uses
-  the labels, the interval, which lines are heavy, and that a ring is a hilltop. Neighboring tints are
-  too alike to count by, so an easy map has the normal map's labels.
+- With `--labels heavy`, a crossed thin contour keeps one label, where it was, if the other labels
+  leave a crossed contour's height in doubt. To count, a pupil uses the labels, the interval, which
+  lines are heavy, and that a closed ring is a hilltop. Neighboring tints are too alike to count by, so
+  an easy map has the normal map's labels.
+- Lines at the frame only ever add to those labels, even if one of them could then be spared, as with
+  `--seed 424`. A ring that runs into the frame isn't counted as closed, and a line that's nowhere
+  clear of the frame isn't counted at all, as with `--seed 5685`.
 - Only an easy sheet has tints and dots. Each band between contours has one flat tint, even under a
   label. The tints run from the map's lowest band to its highest, so two maps' tints don't compare.
   Its contours and labels are a darker brown, to stand out from the darkest tint.

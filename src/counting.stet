@@ -1,5 +1,6 @@
 // Counts contours from their labels, as a pupil does, to find the labels that a map can't spare.
 import ./contours { Contour }
+import ./frame { CutMap }
 import ./ink { is_heavy }
 import ./labels { Label }
 import ./regions { Sides }
@@ -131,8 +132,8 @@ fn can_count(lines: [Line], crossings: [Crossing]) -> Bool {
 }
 
 // Returns the heavy contours' labels, with any others that are needed to count each crossing's
-// height.
-pub fn needed_labels(
+// height, if each line is followed as it really runs.
+fn counting_labels(
   contours: [Contour],
   sides: [Sides],
   labels: [Label],
@@ -173,4 +174,85 @@ pub fn needed_labels(
   }
 
   kept
+}
+
+// The lines as a reader sees them who takes each to leave the map wherever it meets the frame. That
+// allows every reading that carrying on would, so what it settles is settled either way.
+fn as_cut(cut: CutMap, kept: [Label], added: [Label]) -> List<Line> {
+  moved = (kept.list() + added.list()).map(label => Label {
+    ..label,
+    contour: cut.piece_at(label.contour, label.span.from),
+  })
+
+  as_seen(cut.pieces, cut.sides, moved)
+}
+
+fn on_piece(cut: CutMap, crossing: Crossing) -> Crossing {
+  Crossing { ..crossing, contour: cut.piece_at(crossing.contour, crossing.place) }
+}
+
+// Returns just enough of the thin labels to add to `kept`, so that each crossing is settled however
+// the lines are followed at the frame. It gives up on a crossing that all of them wouldn't settle.
+fn frame_labels(cut: CutMap, kept: [Label], thin: [Label], crossings: [Crossing]) -> List<Label> {
+  claim every label in result {
+    any given in thin { identical(label, given) }
+  }
+
+  // No crossing is left in doubt that all the labels would settle.
+  claim every crossing in crossings {
+    if can_count(as_cut(cut, kept, thin), [crossing]) {
+      leave_no_doubt(as_cut(cut, kept, result), [crossing])
+    }
+  }
+
+  // A map with no doubt at the frame gets no more labels.
+  claim if can_count(as_cut(cut, kept, []), crossings) { result.is_empty() }
+
+  if can_count(as_cut(cut, kept, []), crossings) { return [] }
+  fully_labeled = as_cut(cut, kept, thin)
+  countable = crossings.filter(crossing => can_count(fully_labeled, [crossing]))
+  var added = thin.list()
+  for i in reverse 0..added.size {
+    invariant leave_no_doubt(as_cut(cut, kept, added), countable)
+
+    others = added[..i].list() + added[i + 1..].list()
+    if can_count(as_cut(cut, kept, others), countable) { added = others }
+  }
+
+  added
+}
+
+// Returns the labels that a map with `--labels heavy` shows.
+pub fn needed_labels(
+  contours: [Contour],
+  sides: [Sides],
+  cut: CutMap,
+  labels: [Label],
+  crossings: [Crossing],
+) -> List<Label> {
+  require sides.size == contours.size
+  proved require every label in labels {
+    label.contour < contours.size and label.level == contours[label.contour].level
+  }
+
+  proved require every crossing in crossings {
+    any label in labels {
+      label.contour == crossing.contour and label.level == crossing.level
+    }
+  }
+
+  // The heavy contours keep all their labels, and no label is added or moved.
+  claim identical(
+    result.filter(label => is_heavy(label.level)),
+    labels.filter(label => is_heavy(label.level)),
+  )
+  claim every label in result {
+    any given in labels { identical(label, given) }
+  }
+
+  claim leave_no_doubt(as_seen(contours, sides, result), crossings)
+
+  kept = counting_labels(contours, sides, labels, crossings)
+  thin = labels.filter(label => not is_heavy(label.level))
+  kept + frame_labels(cut, kept, thin, crossings.map(crossing => on_piece(cut, crossing)))
 }

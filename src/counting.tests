@@ -15,7 +15,7 @@ fn kept_of(meters: [Int], crossed: [Size], rings: [Size] = []) -> List<Int> {
   written =
     List.filled_by(2 * row.size, i => Label { contour: i / 2, level: row[i / 2].level, span })
   crossings = crossed.map(i => Crossing { contour: i, level: row[i].level, place: anywhere })
-  needed_labels(row, sides, written, crossings).map(label => 20 * label.level)
+  counting_labels(row, sides, written, crossings).map(label => 20 * label.level)
 }
 
 test "the contours between two heavy ones need no labels" {

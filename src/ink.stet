@@ -9,6 +9,7 @@ pub const light_width = 0.7
 pub const heavy_width = 1.4
 const min_gap = 0.5      // of bare paper between two lines
 const bend_length = 4.0  // Two parts of a line that are this near along it are just a bend.
+const frame_width = 1.0  // SVG's default, with half of it on the map
 pub const finish_radius = 3.6
 pub const finish_width = 1.8
 
@@ -20,6 +21,9 @@ pub fn is_heavy(level: Level) -> Bool { level % heavy_every == 0 }
 pub fn contour_width(level: Level) -> F64 {
   if is_heavy(level) { heavy_width } else { light_width }
 }
+
+// A contour that's nearer than this to the map's edge seems to run into the frame.
+pub fn frame_reach(level: Level) -> F64 { (contour_width(level) + frame_width) / 2.0 + min_gap }
 
 // The corners of a start mark, which is a triangle that points the way.
 pub fn start_corners(at: Place, way: Place) -> List<Place> {

@@ -4,6 +4,7 @@ import ./check_code { CheckCode }
 import ./contours { Contour, are_traced, never_cross_or_touch, skip_no_level }
 import ./counting
 import ./dealing { Hand }
+import ./frame
 import ./ink
 import ./labels { Label }
 import ./lineup { Lineup, is_same_ended_decoy }
@@ -83,7 +84,8 @@ pub fn Puzzle.code(self) -> CheckCode {
 pub fn Puzzle.shown_labels(self, labeling: Labeling) -> List<Label> {
   if labeling is :all { return @labels }
   crossings = @lineup.trails.flat_map(trail => trail.crossings)
-  counting.needed_labels(@contours, regions.sides(@ground, @contours), @labels, crossings)
+  (sides, cut) = (regions.sides(@ground, @contours), frame.cut(@ground, @contours))
+  counting.needed_labels(@contours, sides, cut, @labels, crossings)
 }
 
 // The command that makes this very puzzle again, or else refuses.

@@ -17,7 +17,7 @@ from solve import MIN_GAP, crossings, distance, read_label, read_labels, side
 FRAME = [(0.001, 0.001), (727.999, 0.001), (727.999, 439.999), (0.001, 439.999), (0.001, 0.001)]
 LETTER_WIDTH = 4.7  # pixels, a little over the mean in the legend's lines
 HEAVY_RULE, RING_RULE = "heavy contours are 100 m apart", "a closed ring is a hilltop"
-AT_THE_FRAME = [3984, 4438, 1122]  # seeds where a line that runs into the frame could change a height
+AT_THE_FRAME = [3984, 4438, 1122, 424, 5685]  # seeds where a line that runs into the frame could change a height
 
 
 def without_labeling(page):
@@ -66,11 +66,15 @@ def is_ring(line):
 
 def ways_to_follow(line, width):
     """Yields the lines that a pupil could take this one for. Wherever too little paper shows between it and the
-    frame, which is 1 wide, it may carry on or leave the map. The first way is the true one."""
+    frame, which is 1 wide, it may carry on or leave the map."""
+    clear = round((width + 1) / 2 + MIN_GAP, 2)
+    if max(map(depth, line)) < clear:
+        yield []  # It may not be on the map at all.
+        return
     if is_ring(line):
         start = line.index(max(line, key=depth))
         line = line[start:-1] + line[: start + 1]
-    runs = itertools.groupby(range(len(line)), lambda at: depth(line[at]) < round((width + 1) / 2 + MIN_GAP, 2))
+    runs = itertools.groupby(range(len(line)), lambda at: depth(line[at]) < clear)
     stretches = [list(run) for is_near, run in runs if is_near]
     meetings = [min(run, key=lambda at: depth(line[at])) for run in stretches if 0 < run[0] and run[-1] < len(line) - 1]
     for count in range(len(meetings) + 1):
@@ -135,8 +139,8 @@ def possible_heights(contours, is_heavy, regions, told, labeled, asked):
 
 
 def counters(sheet, full_sheet):
-    """Yields a function for each way to follow the map's lines, with the true way first. Given some of the full
-    sheet's labels, it says for each crossing whether they leave just its true height."""
+    """Yields a function for each way to follow the map's lines, with the way that they were traced first. Given
+    some of the full sheet's labels, it says for each crossing whether they leave just its true height."""
     [drawn] = groups(sheet, "contours")
     routes = [lines(trail)[0] for trail in groups(sheet, "trail")]
     heights = read_labels(full_sheet, lines(drawn))
@@ -157,24 +161,33 @@ def counters(sheet, full_sheet):
 
         return settles
 
-    return map(counter, itertools.product(*map(ways_to_follow, lines(drawn), widths)))
+    yield counter([[line] for line in lines(drawn)])
+    yield from map(counter, itertools.product(*map(ways_to_follow, lines(drawn), widths)))
 
 
 def check_counting(sheet, full_sheet):
     """Checks that each crossed contour's height can be counted, and that no thin label could be spared. It has to
     be so whichever way the lines are followed at the frame, if the full sheet's labels would do that."""
-    ways = list(counters(sheet, full_sheet))
+    as_traced, *ways = counters(sheet, full_sheet)
     shown, full = (written(groups(page, "label")) for page in (sheet, full_sheet))
 
     def sure_of(labels):
         return [all(answers) for answers in zip(*(settles(labels) for settles in ways))]
 
     most = sure_of(full)
-    assert all(ways[0](shown)), "a height has to be guessed"
+    assert all(as_traced(shown)), "a height has to be guessed"
     assert sure_of(shown) == most, "a height depends on a line that runs into the frame"
-    for spared in set(shown) - set(heavy_labels(sheet)):
-        others = [label for label in shown if label != spared]
-        assert not all(ways[0](others)) or sure_of(others) != most, "a thin label isn't needed"
+
+    # The frame only adds labels. So each is needed for that, or else to count without those that it added.
+    heavy = set(heavy_labels(sheet))
+    thin = set(shown) - heavy
+    assert len(set(shown)) == len(shown), "a label is written twice"
+    for_frame = {label for label in thin if sure_of(set(shown) - {label}) != most}
+    assert any(
+        all(as_traced(heavy | rest)) and not any(all(as_traced(heavy | rest - {label})) for label in rest)
+        for count in range(len(for_frame) + 1)
+        for rest in (thin - set(added) for added in itertools.combinations(for_frame, count))
+    ), "a thin label isn't needed"
 
 
 def heavy_labels(sheet):
