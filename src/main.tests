@@ -421,3 +421,24 @@ test "a height that depends on a line that runs into the frame gets one more lab
     expect labels_in(page).count(meters => meters % 100 != 0) == thin
   })
 }
+
+test "the key calls a rise across a summit's ring a hilltop" with scenarios {
+  with_tool(() => {
+    (options, caption) = each(
+      ("--seed 228 --trails 4 --decoys 5 --check 409045", "Lynx with a hilltop read as a hollow"),
+      (
+        "--seed 8 --trails 4 --decoys 5 --difficulty hard --labels heavy --check 619072",
+        "Ibex backward, a hilltop read as a hollow",
+      ),
+    )
+    expect run_command("{options} --out sheet.svg --key key.svg") == CommandResult {}
+    saved = read_file("key.svg") else panic("it was saved")
+    words = saved.split_text("</text>").filter_map(part => part.cut_last('>').1)
+    at = words.find(caption) else panic("it has the caption")
+    expect words[at - 1] == if caption.starts_with("Lynx") { "H" } else { "E" }
+
+    // A trail's tag is the next word but one after its letter, past the compass's N.
+    name = words.find(caption.cut(' ').0) else panic("it has the trail")
+    expect words[name + 3] == "hilltop" and words.count(word => word == "hilltop") == 1
+  })
+}
