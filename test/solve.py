@@ -15,6 +15,7 @@ MIN_GAP = 0.5  # pixels of paper between a contour and another, or a trail's mar
 BEND = 4  # pixels along one contour, within which its ink may overlap
 ROUNDING = 0.01  # how far the SVG's two decimals can move a trail's points
 MAX_STRAY = 100.05  # meters from a decoy to its true walk, with 5 cm for the SVG's two decimals
+OPPOSITES = {"valley": "ridge", "ridge": "valley", "hilltop": "hollow"}
 
 
 def side(a, b, point):
@@ -176,15 +177,22 @@ def check_answer(answer, route, on_map):
         assert abs(chart_place[0] / curve[-1][0] - walked) < 0.002, "a crossing is out of place"
 
 
-def check_fold_mark(answer, notes):
-    """Checks that a panel of the key marks what these decoys of its trail invert, and nothing else."""
+def is_summit(ring, contours):
+    """Whether this is a closed ring with no contour inside it."""
+    starts = [line[0] for line in contours if line is not ring]
+    return ring[0] == ring[-1] and not any(len(crossings([start, (-7, -3)], [ring])) % 2 for start in starts)
+
+
+def check_fold_mark(answer, notes, on_map, contours):
+    """Checks that a panel of the key marks what these decoys of its trail invert, and nothing else, and calls it
+    what the map shows it to be. `on_map` has the height, the contour and the place of each crossing."""
     inverted, marks = [note for note in notes if " read as " in texts(note)[1]], groups(answer, "fold")
     assert len(marks) == min(len(inverted), 1)
     [strip], truth = groups(answer, "strip"), read_meters(groups(answer, "profile")[0])
     route = [on_strip(strip, place) for place in lines(strip)[0]]
     for mark, note in itertools.product(marks, inverted):
         [band], [landform], caption = lines(mark), texts(mark), texts(note)[1]
-        assert f"a {landform} read as" in caption
+        assert caption.endswith(f"a {landform} read as a {OPPOSITES[landform]}")
         assert all(min(distance(*leg, point) for leg in pairs(route)) < 0.2 for point in band)
 
         # The band's ends are at the height that the decoy is mirrored across, and it's true beyond them.
@@ -196,6 +204,10 @@ def check_fold_mark(answer, notes):
         assert all(up * (rim - truth[end]) < 0.1 for end in (first, last)), "the band stops short"
         length = sum(itertools.starmap(math.dist, pairs(band))) / transform(strip)[3]
         assert abs(length - (last - first)) < 0.5, "the band leaves the trail"
+        steps = [fraction_along(lines(strip)[0], place) * (len(truth) - 1) for _, _, place in on_map]
+        _, highest, _ = max(crossing for crossing, step in zip(on_map, steps) if first < step < last)
+        is_hilltop = up == -1 and is_summit(contours[highest], contours)
+        assert (landform == "hilltop") == is_hilltop, f"that's no {landform}"
 
         left, top, width, height = (float(mark.find("{*}rect").get(name)) for name in ("x", "y", "width", "height"))
         assert min(distance(a, b, (left + width / 2, top + height / 2)) for a, b in pairs(band)) < 40
@@ -224,7 +236,7 @@ def check_puzzle(seed, trail_count, decoy_count, difficulty="normal"):
         paper = f"@page {{ size: {page.get('width')} {page.get('height')}; margin: 0 }}"
         assert page.findtext("{*}style") == paper, "a browser would split this page"
 
-    assert not groups(sheet, "fold") and not {"valley", "ridge"} & set(texts(sheet))
+    assert not groups(sheet, "fold") and not set(OPPOSITES) & set(texts(sheet))
     contours = lines(groups(sheet, "contours")[0])
     assert lines(groups(key, "contours")[0]) == contours
     # A mitered corner or a square end would reach farther than half a line's width.
@@ -244,11 +256,13 @@ def check_puzzle(seed, trail_count, decoy_count, difficulty="normal"):
     for trail, answer in zip(trails, answers):
         [route], [name] = lines(trail), texts(trail)
         check_marks(trail, groups(sheet, "contours")[0])
-        on_map = [(heights[index], place) for index, place in crossings(route, contours)]
+        met = [(heights[index], index, place) for index, place in crossings(route, contours)]
+        on_map = [(height, place) for height, _, place in met]
         [letter] = [letter for letter, crossed in profiles.items() if crossed == as_shown(heights_of(on_map))]
         assert texts(answer)[:2] == [name, f"is profile {letter}"]
         check_answer(answer, route, on_map)
-        check_fold_mark(answer, [note for note in groups(key, "decoy") if texts(note)[1].split()[0] == name])
+        notes = [note for note in groups(key, "decoy") if texts(note)[1].split()[0] == name]
+        check_fold_mark(answer, notes, met, contours)
         walks[name] = heights_of(on_map)
         del profiles[letter]
 
@@ -261,7 +275,7 @@ def check_puzzle(seed, trail_count, decoy_count, difficulty="normal"):
             same_ended.add(caption.split()[0])
         forward = crossed[::-1] if "backward" in caption else crossed
         changes = {(seen > real) - (seen < real) for seen, real in zip(forward, truth, strict=True)}
-        expected = {1} if "as a ridge" in caption else {-1} if "as a valley" in caption else set()
+        expected = {1} if "as a ridge" in caption else {-1} if " read as " in caption else set()
         assert changes - {0} == expected, f"{letter} isn't {caption}"
         changed = [i for i, (seen, real) in enumerate(zip(forward, truth)) if seen != real]
         if changed:
@@ -277,6 +291,7 @@ def main(seed_count):
     puzzles = [(seed, *size) for size in [(2, 0), (3, 6), (4, 5), (5, 10)] for seed in range(seed_count)]
     puzzles.append((2**64 - 1, 5, 10))
     puzzles.append((1024, 4, 5))  # Two summit loops touch on the first mountain that this seed tries.
+    puzzles += [(228, 4, 5), (8, 4, 5, "hard")]  # A shaded rise is a hilltop.
     puzzles += [(10 + i, *size, "hard") for size in [(2, 2), (4, 5), (5, 10)] for i in range(seed_count)]
     with Pool(4) as pool:
         pool.starmap(check_puzzle, puzzles, chunksize=1)
