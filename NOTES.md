@@ -59,6 +59,8 @@ None.
   crosses, in order. A decoy that differs from a trail only between two contours, or only in how far
   apart its crossings are, is discarded.
 - Mistaking a ridge for a valley counts, as well as a valley for a ridge, and the key says which.
+- A hilltop is a ridge in all these rules, and takes a ridge's turn. Only the key tells them apart, by
+  "hilltop" and "a hilltop read as a hollow". It goes by the ring as it was traced, even at the frame.
 - Each trail gets one decoy before any gets a second. If there are any, at least one inverts a
   landform. A coin picks a valley or a ridge for the first, and after that the two take turns.
 - On a hard sheet, every trail's first decoy is inverted and not reversed, and has the trail's first

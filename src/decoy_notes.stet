@@ -2,23 +2,24 @@
 import markup
 import vectors { vec2 }
 import ./chart { Chart, axis_width }
+import ./contours { Contour }
+import ./features { Feature }
 import ./lineup { Choice, Lineup }
 import ./map_art
-import ./misreading { Misreading }
 import ./profile { Profile }
 import ./svg { Font, Grid }
 import ./terrain { Level, Place }
 
 const row_height = 160.0
 
-fn describe(trail: Str, mistake: Misreading) -> Text {
-  fold = mistake.inverted else return "{trail} walked backward"
-  misread = "a {fold.landform.name} read as a {fold.landform.opposite}"
-  if mistake.is_reversed { "{trail} backward, {misread}" } else { "{trail} with {misread}" }
+fn describe(trail: Str, inverted: Feature?, is_reversed: Bool) -> Text {
+  feature = inverted else return "{trail} walked backward"
+  misread = "a {feature.name} read as a {feature.opposite}"
+  if is_reversed { "{trail} backward, {misread}" } else { "{trail} with {misread}" }
 }
 
 // A decoy, with the true profile that it was made from.
-data Note { position: Size, choice: read Choice, mistake: Misreading, truth: read Profile }
+data Note { position: Size, choice: read Choice, caption: Text, truth: read Profile }
 
 fn Note.bounds(self) -> (Level, Level) {
   (false_low, false_high) = @choice.profile.bounds()
@@ -31,21 +32,21 @@ fn Note.draw(self, span: Int, at: Place, width: F64) -> Html {
   plot = Chart.around(@bounds(), span, vec2(width - axis_width, row_height - 41.0))
   svg.group("decoy", at + vec2(axis_width, 18.0), [
     svg.text(vec2(-20.0, -7.0), "{lineup.letter(@position)}", Font { size: 13.0, is_bold: true }),
-    svg.text(vec2(0.0, -7.0), describe(blaze.title, @mistake), Font {
-      size: 10.0,
-      color: blaze.color,
-    }),
+    svg.text(vec2(0.0, -7.0), @caption, Font { size: 10.0, color: blaze.color }),
     plot.draw(@choice.profile),
     svg.dotted_line(plot.curve(@truth), blaze.color, 1.5),
   ])
 }
 
 // Returns the section, which is empty if there are no decoys, and where it ends on the page.
-pub fn draw(offered: Lineup, top: F64) -> (Html, F64) {
+pub fn draw(offered: Lineup, contours: [Contour], top: F64) -> (Html, F64) {
   var notes = List<Note>()
   for position, choice in offered.choices {
     mistake = choice.mistake else continue
-    notes.push(Note { position, choice, mistake, truth: offered.trails[choice.trail].profile })
+    trail = offered.trails[choice.trail]
+    inverted = mistake.inverted.map(fold => features.of(fold, trail, contours))
+    caption = describe(map_art.blaze(choice.trail).title, inverted, mistake.is_reversed)
+    notes.push(Note { position, choice, caption, truth: trail.profile })
   }
 
   span = notes.map(note => note.bounds().1 - note.bounds().0).max() else return ("", top)

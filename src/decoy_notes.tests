@@ -1,16 +1,9 @@
-import ./misreading { Fold }
-
-const valley = Fold { landform: :valley, from: 0, turn: 5, to: 10, rim: 1000 }
-
-expect describe("Fox", Misreading { is_reversed: true }) == "Fox walked backward"
-expect describe("Fox", Misreading { inverted: valley }) == "Fox with a valley read as a ridge"
-
-expect describe("Owl", Misreading {
-  inverted: Fold { ..valley, landform: :ridge },
-  is_reversed: true,
-}) == "Owl backward, a ridge read as a valley"
+expect describe("Fox", none, is_reversed: true) == "Fox walked backward"
+expect describe("Fox", :valley, is_reversed: false) == "Fox with a valley read as a ridge"
+expect describe("Owl", :ridge, is_reversed: true) == "Owl backward, a ridge read as a valley"
+expect describe("Owl", :hilltop, is_reversed: false) == "Owl with a hilltop read as a hollow"
 
 test "with no decoys, the section takes no room" {
-  (section, bottom) = draw(Lineup.new(), 700.0)
+  (section, bottom) = draw(Lineup.new(), [], 700.0)
   expect section.text() == "" and bottom == 700.0
 }

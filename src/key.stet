@@ -4,6 +4,7 @@ import markup
 import vectors { vec2 }
 import ./chart { Chart, axis_width }
 import ./decoy_notes
+import ./features { Feature }
 import ./lineup
 import ./map_art
 import ./misreading { Fold }
@@ -91,7 +92,14 @@ fn tag_place(route: Route, fold: Fold, view: View, size: Place) -> Place {
 
 // Shades the stretch that a trail's decoys invert, and says what's really there. The contours show
 // through the band.
-fn fold_mark(route: Route, fold: Fold, view: View, size: Place, color: Str) -> Html {
+fn fold_mark(
+  route: Route,
+  fold: Fold,
+  feature: Feature,
+  view: View,
+  size: Place,
+  color: Str,
+) -> Html {
   stretch = route.stretch(fold.from, fold.to).map(place => view.place(place))
   middle = tag_place(route, fold, view, size)
   corner = middle - tag_size / 2.0
@@ -100,7 +108,7 @@ fn fold_mark(route: Route, fold: Fold, view: View, size: Place, color: Str) -> H
     <g class="fold">
     <g stroke-opacity="0.3" stroke-linecap="butt">{svg.line(stretch, color, band_width)}</g>
     <rect x="{number(corner.x)}" y="{number(corner.y)}" width="{number(tag_size.x)}" height="{number(tag_size.y)}" rx="2" fill="#fff" stroke="{color}" stroke-width="0.5"/>
-    {svg.text(middle + vec2(0.0, 2.6), fold.landform.name, font)}</g>
+    {svg.text(middle + vec2(0.0, 2.6), feature.name, font)}</g>
 
     """
 }
@@ -139,7 +147,8 @@ fn panel(puzzle: Puzzle, index: Size, span: Int, at: Place, width: F64) -> Html 
   plot = Chart.around(profile.bounds(), span, vec2(strip_size.x, chart_height))
   var piece: List<Html> = [strip(trail.route, view, strip_size, blaze.color)]
   if puzzle.lineup.inverted_fold(index) is some(fold) {
-    piece.push(fold_mark(trail.route, fold, view, strip_size, blaze.color))
+    feature = features.of(fold, trail, puzzle.contours)
+    piece.push(fold_mark(trail.route, fold, feature, view, strip_size, blaze.color))
   }
 
   var parts: List<Html> = [
@@ -174,7 +183,8 @@ pub fn draw(puzzle: Puzzle, labeling: Labeling) -> Text {
     parts.push(panel(puzzle, i, span, grid.corner(i), grid.cell_width()))
   }
 
-  (decoys, bottom) = decoy_notes.draw(puzzle.lineup, grid.bottom(puzzle.lineup.trails.size))
+  (decoys, bottom) =
+    decoy_notes.draw(puzzle.lineup, puzzle.contours, grid.bottom(puzzle.lineup.trails.size))
   parts.push(decoys)
   svg.page(title, parts, bottom, footer: puzzle.command(labeling))
 }

@@ -4,9 +4,9 @@ import ./route { Route }
 import ./terrain { Height, Terrain, interval, level_below }
 
 // `rise` is 1 if the ground rises on both sides of it, and -1 if it falls.
-pub table Landform | rise: Int | opposite: Str {
-  valley           | 1         | "ridge"
-  ridge            | -1        | "valley"
+pub table Landform | rise: Int {
+  valley           | 1
+  ridge            | -1
 }
 
 // The part of a walk that crosses a valley or a ridge. It leaves the height `rim` after the step

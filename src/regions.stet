@@ -18,6 +18,16 @@ fn surrounds(outline: [Place], place: Place) -> Bool {
   edges_to_east % 2 == 1
 }
 
+// Whether the contour at this position is a closed ring with no other inside it.
+pub fn is_empty_ring(contours: [Contour], ring: Size) -> Bool {
+  if not contours[ring].is_loop() { return false }
+  for other, contour in contours {
+    if other != ring and surrounds(contours[ring].points, contour.points[0]) { return false }
+  }
+
+  true
+}
+
 // Returns each contour's sides, with the regions numbered from 0.
 pub fn sides(ground: Terrain, contours: [Contour]) -> List<Sides> {
   outlines = contours.map(contour => tints.closed(ground, contour))

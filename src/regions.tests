@@ -12,6 +12,16 @@ test "a valley that runs across the map parts the ground on its two sides" {
   expect Set.of([one.outer, one.inner, other.outer, other.inner]).size == 3
 }
 
+test "of a hill's two rings and a line across the map, only the inner ring is an empty one" {
+  ground = Terrain(4, 2, (column, row) => {
+    if (column, row) == (1, 1) { 5000 } else if column == 4 { 3000 } else { 1000 }
+  })
+
+  lines = contours.trace(ground)
+  expect List.filled_by(lines.size, i => (lines[i].level, is_empty_ring(lines, i))).sorted()
+    == [(1, false), (1, false), (2, true)]
+}
+
 // Half of these heights lie exactly on a level, and many are equal.
 type HalfIntervals = Int where 0 <= it <= 8
 
