@@ -213,6 +213,7 @@ fn frame_labels(cut: CutMap, kept: [Label], thin: [Label], crossings: [Crossing]
   countable = crossings.filter(crossing => can_count(fully_labeled, [crossing]))
   var added = thin.list()
   for i in reverse 0..added.size {
+    // They all start on the map, and one only goes if the rest leave no doubt.
     invariant leave_no_doubt(as_cut(cut, kept, added), countable)
 
     others = added[..i].list() + added[i + 1..].list()
