@@ -1,10 +1,10 @@
 // Counts contours from their labels, as a pupil does, to find the labels that a map can't spare.
 import ./contours { Contour }
-import ./frame { CutMap }
 import ./ink { is_heavy }
 import ./labels { Label }
 import ./regions { Sides }
-import ./terrain { Level, interval, max_height }
+import ./seen_map { SeenMap }
+import ./terrain { Level, Terrain, interval, max_height }
 import ./trail { Crossing }
 
 // Band n is the ground from level n up to the next. Each region of a map lies in one band.
@@ -12,19 +12,23 @@ type Band = Int
 
 const band_count = max_height / interval + 1
 
-// All that a reader can see of a contour.
+// All that a reader can see of a line.
 data Line { sides: Sides, is_heavy: Bool, is_ring: Bool, label: Level? }
 
-fn as_seen(contours: [Contour], sides: [Sides], labels: [Label]) -> List<Line> {
-  require sides.size == contours.size
+// Returns the height that any of these labels gives the line.
+fn written_on(map: SeenMap, line: Size, labels: [Label]) -> Level? {
+  labels.first_where(label => map.is_on_line(line, label.contour, label.span.from))?.level
+}
 
+// Returns the map's lines, with both lists of labels written on them.
+fn as_seen(map: SeenMap, labels: [Label], more: [Label] = []) -> List<Line> {
   claim never panics
 
-  List.filled_by(contours.size, i => Line {
-    sides: sides[i],
-    is_heavy: is_heavy(contours[i].level),
-    is_ring: contours[i].is_loop(),
-    label: labels.first_where(label => label.contour == i)?.level,
+  List.filled_by(map.lines.size, i => Line {
+    sides: map.sides[i],
+    is_heavy: is_heavy(map.lines[i].level),
+    is_ring: map.lines[i].is_loop(),
+    label: written_on(map, i, labels) else written_on(map, i, more),
   })
 }
 
@@ -62,6 +66,8 @@ spec fn leave_no_doubt(lines: [Line], crossings: [Crossing]) -> Bool {
     }
   }
 }
+
+spec fn heavy_of(labels: [Label]) -> [Label] { labels.filter(label => is_heavy(label.level)) }
 
 spec fn covers_readings(possible: [Set<Band>], lines: [Line]) -> Bool {
   possible.size == lines.size + 1 and every reading: List<Band> {
@@ -131,107 +137,72 @@ fn can_count(lines: [Line], crossings: [Crossing]) -> Bool {
   })
 }
 
-// Returns the heavy contours' labels, with any others that are needed to count each crossing's
-// height, if each line is followed as it really runs.
-fn counting_labels(
-  contours: [Contour],
-  sides: [Sides],
-  labels: [Label],
+// Returns the candidates without the thin labels that the crossings can be counted without. The map
+// shows the `fixed` labels too.
+fn without_spares(
+  map: SeenMap,
+  fixed: [Label],
+  candidates: [Label],
   crossings: [Crossing],
 ) -> List<Label> {
-  require sides.size == contours.size
-  proved require every label in labels {
-    label.contour < contours.size and label.level == contours[label.contour].level
-  }
+  proved require leave_no_doubt(as_seen(map, fixed, candidates), crossings)
 
-  proved require every crossing in crossings {
-    any label in labels {
-      label.contour == crossing.contour and label.level == crossing.level
-    }
-  }
-
-  // The heavy contours keep all their labels, and no label is added or moved.
-  claim identical(
-    result.filter(label => is_heavy(label.level)),
-    labels.filter(label => is_heavy(label.level)),
-  )
+  claim identical(heavy_of(result), heavy_of(candidates))
   claim every label in result {
-    any given in labels { identical(label, given) }
+    any given in candidates { identical(label, given) }
   }
 
-  claim leave_no_doubt(as_seen(contours, sides, result), crossings)
+  claim leave_no_doubt(as_seen(map, fixed, result), crossings)
 
-  var kept = labels.filter(
-    label => is_heavy(label.level) or crossings.any(crossing => crossing.contour == label.contour)
-  )
+  var kept = candidates.list()
   for i in reverse 0..kept.size {
-    // Every crossed contour starts with a label, and one only goes if the rest leave no doubt.
-    invariant leave_no_doubt(as_seen(contours, sides, kept), crossings)
+    // A label only goes if the rest leave no doubt.
+    invariant leave_no_doubt(as_seen(map, fixed, kept), crossings)
 
     if is_heavy(kept[i].level) { continue }
     others = kept[..i].list() + kept[i + 1..].list()
-    if can_count(as_seen(contours, sides, others), crossings) { kept = others }
+    if can_count(as_seen(map, fixed, others), crossings) { kept = others }
   }
 
   kept
 }
 
-// The lines as a reader sees them who takes each to leave the map wherever it meets the frame. That
-// allows every reading that carrying on would, so what it settles is settled either way.
-fn as_cut(cut: CutMap, kept: [Label], added: [Label]) -> List<Line> {
-  moved = (kept.list() + added.list()).map(label => Label {
-    ..label,
-    contour: cut.piece_at(label.contour, label.span.from),
-  })
-
-  as_seen(cut.pieces, cut.sides, moved)
-}
-
-fn on_piece(cut: CutMap, crossing: Crossing) -> Crossing {
-  Crossing { ..crossing, contour: cut.piece_at(crossing.contour, crossing.place) }
-}
-
-// Returns just enough of the thin labels to add to `kept`, so that each crossing is settled however
-// the lines are followed at the frame. It gives up on a crossing that all of them wouldn't settle.
-fn frame_labels(cut: CutMap, kept: [Label], thin: [Label], crossings: [Crossing]) -> List<Label> {
+// Returns just enough of the labels that were left off to settle each crossing on this map too. It
+// gives up on a crossing that all of them wouldn't settle.
+fn labels_to_put_back(
+  map: SeenMap,
+  kept: [Label],
+  left_off: [Label],
+  crossings: [Crossing],
+) -> List<Label> {
   claim every label in result {
-    any given in thin { identical(label, given) }
+    any given in left_off { identical(label, given) }
   }
 
   // No crossing is left in doubt that all the labels would settle.
   claim every crossing in crossings {
-    if can_count(as_cut(cut, kept, thin), [crossing]) {
-      leave_no_doubt(as_cut(cut, kept, result), [crossing])
+    if can_count(as_seen(map, kept, left_off), [crossing]) {
+      leave_no_doubt(as_seen(map, kept, result), [crossing])
     }
   }
 
-  // A map with no doubt at the frame gets no more labels.
-  claim if can_count(as_cut(cut, kept, []), crossings) { result.is_empty() }
+  // A map with no doubt gets no more labels.
+  claim if can_count(as_seen(map, kept), crossings) { result.is_empty() }
 
-  if can_count(as_cut(cut, kept, []), crossings) { return [] }
-  fully_labeled = as_cut(cut, kept, thin)
+  if can_count(as_seen(map, kept), crossings) { return [] }
+  fully_labeled = as_seen(map, kept, left_off)
   countable = crossings.filter(crossing => can_count(fully_labeled, [crossing]))
-  var added = thin.list()
-  for i in reverse 0..added.size {
-    // They all start on the map, and one only goes if the rest leave no doubt.
-    invariant leave_no_doubt(as_cut(cut, kept, added), countable)
-
-    others = added[..i].list() + added[i + 1..].list()
-    if can_count(as_cut(cut, kept, others), countable) { added = others }
-  }
-
-  added
+  without_spares(map, kept, left_off, countable)
 }
 
-// Returns the labels that a map with `--labels heavy` shows.
+// Returns the labels that a map with `--labels heavy` shows. Those are the heavy contours' labels,
+// and any thin ones that are needed to count each crossing's height.
 pub fn needed_labels(
+  ground: Terrain,
   contours: [Contour],
-  sides: [Sides],
-  cut: CutMap,
   labels: [Label],
   crossings: [Crossing],
 ) -> List<Label> {
-  require sides.size == contours.size
   proved require every label in labels {
     label.contour < contours.size and label.level == contours[label.contour].level
   }
@@ -243,17 +214,38 @@ pub fn needed_labels(
   }
 
   // The heavy contours keep all their labels, and no label is added or moved.
-  claim identical(
-    result.filter(label => is_heavy(label.level)),
-    labels.filter(label => is_heavy(label.level)),
-  )
+  claim identical(heavy_of(result), heavy_of(labels))
   claim every label in result {
     any given in labels { identical(label, given) }
   }
 
-  claim leave_no_doubt(as_seen(contours, sides, result), crossings)
+  claim leave_no_doubt(as_seen(seen_map.as_traced(ground, contours), result), crossings)
 
-  kept = counting_labels(contours, sides, labels, crossings)
-  thin = labels.filter(label => not is_heavy(label.level))
-  kept + frame_labels(cut, kept, thin, crossings.map(crossing => on_piece(cut, crossing)))
+  // There's no doubt to start with, since every crossed contour has a label.
+  heavy_or_crossed = labels.filter(
+    label => is_heavy(label.level) or crossings.any(crossing => crossing.contour == label.contour)
+  )
+  traced = seen_map.as_traced(ground, contours)
+  kept = without_spares(traced, [], heavy_or_crossed, crossings)
+
+  // A line that runs into the frame may need more, even on a contour that no trail crosses.
+  cut = seen_map.cut_at_frame(ground, contours)
+  left_off = labels.filter(label => not is_heavy(label.level) and not kept.has(label))
+  cut_crossings = crossings.map(crossing => Crossing {
+    ..crossing,
+    contour: cut.line_at(crossing.contour, crossing.place),
+  })
+
+  put_back = labels_to_put_back(cut, kept, left_off, cut_crossings)
+  prove identical(heavy_of(heavy_or_crossed), heavy_of(labels))
+  prove heavy_of(put_back).is_empty()
+  prove identical(heavy_of(kept + put_back), heavy_of(kept))
+
+  // More labels can only rule out more readings.
+  shown = kept.list() + put_back
+  prove every reading: List<Band> {
+    if fits(as_seen(traced, shown), reading) { fits(as_seen(traced, [], kept), reading) }
+  }
+
+  shown
 }

@@ -1,21 +1,36 @@
 import vectors { vec2 }
 import ./geometry { Segment }
+import ./terrain { Place }
 
-const anywhere = vec2(0.0, 0.0)
+const flat = Terrain(100, 100, (_, _) => 0)
+
+// Returns the line at this position in a row. The lines run from north to south, but the rings lie
+// east of them, each inside the one before.
+fn line_in_row(position: Size, is_ring: Bool) -> List<Place> {
+  step = 10.0 * F64(position + 1)
+  if not is_ring {
+    return [vec2(step, 0.0), vec2(step, 200.0), vec2(step, 400.0)]
+  }
+
+  (near, far) = (200.0 + step, 400.0 - step)
+  [vec2(near, near), vec2(near, far), vec2(far, far), vec2(far, near), vec2(near, near)]
+}
 
 // Returns the heights that stay written on a row of contours, which each had two labels.
 fn kept_of(meters: [Int], crossed: [Size], rings: [Size] = []) -> List<Int> {
   row = List.filled_by(meters.size, i => Contour {
     level: meters[i] / 20,
-    points: [anywhere, if rings.has(i) { anywhere } else { vec2(9.0, 9.0) }],
+    points: line_in_row(i, is_ring: rings.has(i)),
   })
 
-  sides = List.filled_by(row.size, i => Sides { outer: i, inner: i + 1 })
-  span = Segment { from: anywhere, to: anywhere }
-  written =
-    List.filled_by(2 * row.size, i => Label { contour: i / 2, level: row[i / 2].level, span })
-  crossings = crossed.map(i => Crossing { contour: i, level: row[i].level, place: anywhere })
-  counting_labels(row, sides, written, crossings).map(label => 20 * label.level)
+  written = List.filled_by(2 * row.size, i => {
+    Contour { level, points } = row[i / 2]
+    Label { contour: i / 2, level, span: Segment { from: points[1], to: points[1] } }
+  })
+
+  crossings =
+    crossed.map(i => Crossing { contour: i, level: row[i].level, place: row[i].points[1] })
+  needed_labels(flat, row, written, crossings).map(label => 20 * label.level)
 }
 
 test "the contours between two heavy ones need no labels" {

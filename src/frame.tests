@@ -1,10 +1,8 @@
-import ./terrain { interval }
-
 const flat = Terrain(25, 25, (_, _) => 0)
 
 // Returns the pieces of a line on a map that's 100 pixels square.
 fn pieces_of(level: Int, points: [(F64, F64)]) -> List<Contour> {
-  cut(flat, [Contour { level, points: points.map(((x, y)) => vec2(x, y)) }]).pieces
+  clear_pieces(flat, Contour { level, points: points.map(((x, y)) => vec2(x, y)) })
 }
 
 test "a line is cut just where under half a pixel of paper shows between it and the frame" {
@@ -25,31 +23,4 @@ test "a ring that meets the frame isn't closed, wherever it starts" {
 
 test "a line that's never clear of the frame doesn't count" {
   expect pieces_of(5, [(40.0, 0.0), (50.0, 1.5), (60.0, 0.0)]).is_empty()
-}
-
-test "a place is on its own piece of a contour" {
-  points = [vec2(0.0, 51.0), vec2(25.0, 26.0), vec2(50.0, 1.0), vec2(75.0, 26.0), vec2(100.0, 51.0)]
-  map = cut(flat, [Contour { level: 1, points }])
-  expect map.piece_at(0, vec2(30.0, 21.0)) == 0 and map.piece_at(0, vec2(70.0, 21.0)) == 1
-}
-
-// A cell is 4 pixels wide, so most of these contours come near the frame.
-type Rise = Int where 0 <= it <= 6000
-
-test "on rough ground, each piece adds a region, and none borders one that's two levels away" (
-  nodes: [Rise; 25],
-) {
-  ground = Terrain(4, 4, (column, row) => interval + nodes[5 * row + column])
-  map = cut(ground, contours.trace(ground))
-  var borders = Map<Size, List<Int>>()
-  for i, pair in map.sides {
-    for region in [pair.outer, pair.inner] {
-      borders.get_or_insert(region, []).push(map.pieces[i].level)
-    }
-  }
-
-  expect map.pieces.is_empty() or borders.size == map.pieces.size + 1
-  for _, levels in borders {
-    expect levels.all(one => levels.all(other => one - other <= 1))
-  }
 }

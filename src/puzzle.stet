@@ -4,14 +4,12 @@ import ./check_code { CheckCode }
 import ./contours { Contour, are_traced, never_cross_or_touch, skip_no_level }
 import ./counting
 import ./dealing { Hand }
-import ./frame
 import ./ink
 import ./labels { Label }
 import ./lineup { Lineup, is_same_ended_decoy }
 import ./misreading { Misreading, is_landform }
 import ./mountain
 import ./profile { Profile }
-import ./regions
 import ./route { Route }
 import ./terrain { Terrain }
 import ./trail { Trail }
@@ -84,8 +82,7 @@ pub fn Puzzle.code(self) -> CheckCode {
 pub fn Puzzle.shown_labels(self, labeling: Labeling) -> List<Label> {
   if labeling is :all { return @labels }
   crossings = @lineup.trails.flat_map(trail => trail.crossings)
-  (sides, cut) = (regions.sides(@ground, @contours), frame.cut(@ground, @contours))
-  counting.needed_labels(@contours, sides, cut, @labels, crossings)
+  counting.needed_labels(@ground, @contours, @labels, crossings)
 }
 
 // The command that makes this very puzzle again, or else refuses.
