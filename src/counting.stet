@@ -67,8 +67,6 @@ spec fn leave_no_doubt(lines: [Line], crossings: [Crossing]) -> Bool {
   }
 }
 
-spec fn heavy_of(labels: [Label]) -> [Label] { labels.filter(label => is_heavy(label.level)) }
-
 spec fn covers_readings(possible: [Set<Band>], lines: [Line]) -> Bool {
   possible.size == lines.size + 1 and every reading: List<Band> {
     if fits(lines, reading) {
@@ -137,6 +135,14 @@ fn can_count(lines: [Line], crossings: [Crossing]) -> Bool {
   })
 }
 
+spec fn heavy_of(labels: [Label]) -> [Label] { labels.filter(label => is_heavy(label.level)) }
+
+spec fn are_among(labels: [Label], given: [Label]) -> Bool {
+  every label in labels {
+    any one in given { identical(label, one) }
+  }
+}
+
 // Returns the candidates without the thin labels that the crossings can be counted without. The map
 // shows the `fixed` labels too.
 fn without_spares(
@@ -147,11 +153,8 @@ fn without_spares(
 ) -> List<Label> {
   proved require leave_no_doubt(as_seen(map, fixed, candidates), crossings)
 
-  claim identical(heavy_of(result), heavy_of(candidates))
-  claim every label in result {
-    any given in candidates { identical(label, given) }
-  }
-
+  // The proof of `needed_labels` rests on these.
+  claim identical(heavy_of(result), heavy_of(candidates)), are_among(result, candidates)
   claim leave_no_doubt(as_seen(map, fixed, result), crossings)
 
   var kept = candidates.list()
@@ -175,9 +178,7 @@ fn labels_to_put_back(
   left_off: [Label],
   crossings: [Crossing],
 ) -> List<Label> {
-  claim every label in result {
-    any given in left_off { identical(label, given) }
-  }
+  claim are_among(result, left_off)
 
   // No crossing is left in doubt that all the labels would settle.
   claim every crossing in crossings {
@@ -215,9 +216,7 @@ pub fn needed_labels(
 
   // The heavy contours keep all their labels, and no label is added or moved.
   claim identical(heavy_of(result), heavy_of(labels))
-  claim every label in result {
-    any given in labels { identical(label, given) }
-  }
+  claim are_among(result, labels)
 
   claim leave_no_doubt(as_seen(seen_map.as_traced(ground, contours), result), crossings)
 
@@ -238,8 +237,6 @@ pub fn needed_labels(
 
   put_back = labels_to_put_back(cut, kept, left_off, cut_crossings)
   prove identical(heavy_of(heavy_or_crossed), heavy_of(labels))
-  prove heavy_of(put_back).is_empty()
-  prove identical(heavy_of(kept + put_back), heavy_of(kept))
 
   // More labels can only rule out more readings.
   shown = kept.list() + put_back
