@@ -12,6 +12,12 @@ import ./terrain { Level, Place, interval, level_meters, meters_per_pixel }
 // The room that the heights need to the left of a plot.
 pub const axis_width = 27.0
 
+// A lettered profile's cell in a page's grid, and where its plot starts in that. The letter goes
+// above the plot, and the distances below it.
+pub const cell_height = 160.0
+pub const cell_inset = vec2(axis_width, 18.0)
+const cell_plot_height = 119.0
+
 // The plot shows `span` intervals, from the level `floor` up.
 pub data Chart { size: Place, floor: Level, span: Int }
 
@@ -29,6 +35,10 @@ pub fn Chart.around(bounds: (Level, Level), span: Int, size: Place) -> Chart {
 
   (low, high) = bounds
   Chart { size, floor: low - (span - (high - low)) / 2, span }
+}
+
+pub fn Chart.in_cell(bounds: (Level, Level), span: Int, cell_width: F64) -> Chart {
+  Chart.around(bounds, span, vec2(cell_width - axis_width, cell_plot_height))
 }
 
 // `step` is in pixels along the trail, and `height` is in centimeters.

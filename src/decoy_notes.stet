@@ -1,7 +1,7 @@
 // Draws the part of the key that says what's wrong with each false profile.
 import markup
 import vectors { vec2 }
-import ./chart { Chart, axis_width }
+import ./chart { Chart }
 import ./contours { Contour }
 import ./features { Feature }
 import ./lineup { Choice, Lineup }
@@ -9,8 +9,6 @@ import ./map_art
 import ./profile { Profile }
 import ./svg { Font, Grid }
 import ./terrain { Level, Place }
-
-const row_height = 160.0
 
 fn describe(trail: Str, inverted: Feature?, is_reversed: Bool) -> Text {
   feature = inverted else return "{trail} walked backward"
@@ -29,8 +27,8 @@ fn Note.bounds(self) -> (Level, Level) {
 
 fn Note.draw(self, span: Int, at: Place, width: F64) -> Html {
   blaze = map_art.blaze(@choice.trail)
-  plot = Chart.around(@bounds(), span, vec2(width - axis_width, row_height - 41.0))
-  svg.group("decoy", at + vec2(axis_width, 18.0), [
+  plot = Chart.in_cell(@bounds(), span, width)
+  svg.group("decoy", at + chart.cell_inset, [
     svg.text(vec2(-20.0, -7.0), "{lineup.letter(@position)}", Font { size: 13.0, is_bold: true }),
     svg.text(vec2(0.0, -7.0), @caption, Font { size: 10.0, color: blaze.color }),
     plot.draw(@choice.profile),
@@ -59,7 +57,7 @@ pub fn draw(offered: Lineup, contours: [Contour], top: F64) -> (Html, F64) {
       size: 11.0,
     }),
   ]
-  grid = Grid { top: top + 26.0, columns: 3, row_height }
+  grid = Grid { top: top + 26.0, columns: 3, row_height: chart.cell_height }
   for i, note in notes {
     parts.push(note.draw(span, grid.corner(i), grid.cell_width()))
   }
