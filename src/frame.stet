@@ -1,22 +1,14 @@
 // Cuts a contour where it runs into the map's frame. Where too little paper shows between the two,
 // a reader can't tell whether it carries on or leaves the map.
-import vectors { vec2 }
 import ./contours { Contour }
+import ./edges
 import ./geometry { Segment, segments }
 import ./ink
 import ./terrain { Place, Terrain }
 
-// Returns the nearest place on the map's edge.
-fn foot(ground: Terrain, place: Place) -> Place {
-  (x, y) = (place.x, place.y)
-  [vec2(x, 0.0), vec2(ground.width(), y), vec2(x, ground.depth()), vec2(0.0, y)].min_by(
-    edge => (edge - place).length()
-  ) else panic("a map has edges")
-}
-
 // Returns how much farther from the map's edge than `reach` a place is.
 fn room(ground: Terrain, place: Place, reach: F64) -> F64 {
-  (foot(ground, place) - place).length() - reach
+  (edges.nearest(ground, place) - place).length() - reach
 }
 
 // Returns the stretches of a contour that are clear of the frame. Each is led straight to the map's
@@ -32,9 +24,9 @@ pub fn clear_pieces(ground: Terrain, contour: Contour) -> List<Contour> {
     if (before > 0.0) == (after > 0.0) { continue }
     border = from.mix(to, before / (before - after))
     if after > 0.0 {
-      line = [foot(ground, border), border]
+      line = [edges.nearest(ground, border), border]
     } else {
-      lines.push(line + [border, foot(ground, border)])
+      lines.push(line + [border, edges.nearest(ground, border)])
       line = []
     }
   }

@@ -1,3 +1,5 @@
+import vectors { vec2 }
+
 const flat = Terrain(25, 25, (_, _) => 0)
 
 // Returns the pieces of a line on a map that's 100 pixels square.

@@ -1,5 +1,9 @@
 // Straight lines on the map.
+import vectors { vec2 }
 import ./terrain { Place }
+
+// Returns a step of one pixel at this angle, in radians clockwise from the east.
+pub fn direction(angle: F64) -> Place { vec2(angle.cos(), angle.sin()) }
 
 pub data Segment { from: Place, to: Place }
 

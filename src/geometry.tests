@@ -1,5 +1,3 @@
-import vectors { vec2 }
-
 fn segment(x1: F64, y1: F64, x2: F64, y2: F64) -> Segment {
   Segment { from: vec2(x1, y1), to: vec2(x2, y2) }
 }

@@ -2,6 +2,7 @@
 import markup
 import vectors { vec2 }
 import ./contours { Contour }
+import ./edges
 import ./ink { contour_width, finish_radius, finish_width, is_heavy, start_corners }
 import ./labels { Label }
 import ./route { Route }
@@ -60,7 +61,7 @@ pub fn tinted_land(ground: Terrain, contours: [Contour], labels: [Label]) -> Htm
     tint(shape, tints.color(band, top))
   })
 
-  unlabeled = svg.outlines([tints.corners(ground)].list() + labels.map(gap_for))
+  unlabeled = svg.outlines([edges.corners(ground)].list() + labels.map(gap_for))
   """
     <g class="tints">
     {bands}</g>

@@ -1,7 +1,8 @@
 // Makes up a mountainside: a summit with spurs and gullies running down from it, and a lower knoll.
-import math { tau }
 import random { Rng }
 import vectors { vec2 }
+import ./chance { any_direction, between }
+import ./geometry { direction }
 import ./terrain { Place, Terrain, cell_pixels, max_height }
 
 const columns = 182
@@ -32,12 +33,6 @@ fn Noise.ramp(self, node: Place, place: Place) -> F64 {
 }
 
 fn mix(from: F64, to: F64, fraction: F64) -> F64 { from + (to - from) * fraction }
-
-pub fn between(edit rng: Rng, low: F64, high: F64) -> F64 { mix(low, high, rng.float()) }
-
-pub fn direction(angle: F64) -> Place { vec2(angle.cos(), angle.sin()) }
-
-pub fn any_direction(edit rng: Rng) -> Place { direction(tau * rng.float()) }
 
 // Places are in pixels, and heights are in meters.
 type Mountain {

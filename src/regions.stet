@@ -1,9 +1,9 @@
 // The regions that the contours cut a map into. They're found from the lines alone, as a reader
 // sees them, and not from any height.
 import ./contours { Contour }
+import ./edges
 import ./geometry { segments }
 import ./terrain { Place, Terrain }
-import ./tints
 
 // The regions on a contour's two sides. If it's a loop, `inner` is the one that it surrounds.
 pub data Sides { outer: Size, inner: Size }
@@ -30,7 +30,7 @@ pub fn is_empty_ring(contours: [Contour], ring: Size) -> Bool {
 
 // Returns each contour's sides, with the regions numbered from 0.
 pub fn sides(ground: Terrain, contours: [Contour]) -> List<Sides> {
-  outlines = contours.map(contour => tints.closed(ground, contour))
+  outlines = contours.map(contour => edges.closed(ground, contour))
 
   // Two places are in one region if they're inside the same outlines.
   var numbers = Map<List<Bool>, Size>(), found = List<Sides>()

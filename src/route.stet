@@ -1,8 +1,8 @@
 // The course of a trail across the map.
 import random { Rng }
 import vectors { vec2 }
-import ./geometry { Segment, segments }
-import ./mountain { any_direction, between, direction }
+import ./chance { any_direction, between }
+import ./geometry { Segment, direction, segments }
 import ./terrain { Place, Terrain }
 
 // Every trail is this many pixels long, so that its length doesn't give its profile away.

@@ -3,10 +3,10 @@ import markup
 import math { tau }
 import vectors { vec2 }
 import ./chart { Chart }
+import ./geometry { direction }
 import ./ink
 import ./lineup
 import ./map_art
-import ./mountain { direction }
 import ./puzzle { Difficulty, Labeling, Puzzle }
 import ./profile { Profile }
 import ./svg { Font, content_width, margin }

@@ -1,3 +1,4 @@
+import vectors { vec2 }
 import ./geometry { Segment, segments }
 import ./terrain { cell_pixels }
 
