@@ -1,6 +1,6 @@
 // A side view of a walk, and the contours that it crosses.
-import ./outline { Outline }
 import ./terrain { Height, Level, interval, level_below }
+import ./turn_counts { TurnCounts }
 
 // A top, a bottom or an end that's nearer to a contour than this, 4 m, is too close to call on
 // paper.
@@ -102,7 +102,7 @@ pub fn Profile.bounds(self) -> (Level, Level) {
 
 // Whether the two have as many tops and dips, so that counting them can't show which is true.
 pub fn Profile.looks_like(self, other: Profile) -> Bool {
-  Outline.of(@heights) == Outline.of(other.heights)
+  TurnCounts.of(@heights) == TurnCounts.of(other.heights)
 }
 
 // Whether the two cross the same contours in the same order, once one is raised or lowered by any

@@ -1,16 +1,16 @@
 import ./walks { walk }
 
-expect Outline.of(walk([10, 50])) == Outline { turns: 0, plain: 0, pointed: 0 }
-expect Outline.of(walk([10, 50, 30, 70])) == Outline { turns: 2, plain: 2, pointed: 2 }
+expect TurnCounts.of(walk([10, 50])) == TurnCounts { turns: 0, plain: 0, pointed: 0 }
+expect TurnCounts.of(walk([10, 50, 30, 70])) == TurnCounts { turns: 2, plain: 2, pointed: 2 }
 
 test "a ripple of a meter isn't plain to see" {
-  expect Outline.of(walk([10, 30, 29, 50])) == Outline { turns: 2, plain: 0, pointed: 0 }
-  expect Outline.of(walk([10, 30, 28, 50])).plain == 2
+  expect TurnCounts.of(walk([10, 30, 29, 50])) == TurnCounts { turns: 2, plain: 0, pointed: 0 }
+  expect TurnCounts.of(walk([10, 30, 28, 50])).plain == 2
 }
 
 test "a rounded top isn't pointed" {
   dome = List.filled_by(41, step => Height(5000 - 5 * (step - 20).pow(2)))
-  expect Outline.of(dome) == Outline { turns: 1, plain: 1, pointed: 0 }
+  expect TurnCounts.of(dome) == TurnCounts { turns: 1, plain: 1, pointed: 0 }
 }
 
 type Low = Int where 0 <= it <= 5

@@ -9,7 +9,7 @@ const plain_rise = 100
 const pointed_change = 30
 
 // How many tops and dips there are: of any size, plain to see, and both plain and pointed.
-pub data Outline { turns: Size, plain: Size, pointed: Size }
+pub data TurnCounts { turns: Size, plain: Size, pointed: Size }
 
 // Returns the steps of the tops and dips that the walk nears and leaves by more than `rise`.
 fn turns(heights: [Height], rise: Int) -> List<Size> {
@@ -37,9 +37,9 @@ fn is_pointed(heights: [Height], step: Size) -> Bool {
     and (heights[step - 2] - 2 * heights[step] + heights[step + 2]).abs() >= 2 * pointed_change
 }
 
-pub fn Outline.of(heights: [Height]) -> Outline {
+pub fn TurnCounts.of(heights: [Height]) -> TurnCounts {
   plain = turns(heights, plain_rise)
-  Outline {
+  TurnCounts {
     turns: turns(heights, 0).size,
     plain: plain.size,
     pointed: plain.count(step => is_pointed(heights, step)),
