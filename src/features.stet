@@ -13,6 +13,9 @@ pub table Feature | opposite: Str {
 
 pub fn of(fold: Fold, trail: Trail, contours: [Contour]) -> Feature {
   if fold.landform is :valley { return :valley }
-  highest = trail.crossings[trail.profile.steps.partition_point(step => step <= fold.turn)]
+
+  // A ridge's crossings only climb before its turn and only fall after it, so none is higher than
+  // the one that's just past the turn.
+  highest = trail.crossings[fold.crossing_past_turn(trail.profile)]
   if regions.is_empty_ring(contours, highest.contour) { :hilltop } else { :ridge }
 }

@@ -107,10 +107,15 @@ pub fn folds(route: Route, profile: Profile) -> List<Fold> {
   found
 }
 
+// Returns the position of the walk's first crossing after the fold's turn.
+pub fn Fold.crossing_past_turn(self, profile: Profile) -> Size {
+  profile.steps.partition_point(step => step <= @turn)
+}
+
 // Whether the ground has this landform, so that it isn't just made by the route's bends. A shortcut
 // between the crossings on either side of the turn has to stay beyond their contour too.
 pub fn Fold.is_on_ground(self, ground: Terrain, route: Route, profile: Profile) -> Bool {
-  next = profile.steps.partition_point(step => step <= @turn)
+  next = @crossing_past_turn(profile)
   line = profile.levels[next] * interval
   (first, last) = (profile.steps[next - 1], profile.steps[next] - 1)
   (from, to) = (route.place_at(first), route.place_at(last))
