@@ -5,10 +5,12 @@ import vectors { vec2 }
 import ./chart { Chart, axis_width }
 import ./decoy_notes
 import ./features { Feature }
+import ./labels { Labeling }
 import ./lineup
 import ./map_art
 import ./misreading { Fold }
-import ./puzzle { Labeling, Puzzle }
+import ./page_text
+import ./puzzle { Puzzle }
 import ./route { Route }
 import ./svg { Font, number }
 import ./terrain { Place, level_meters }
@@ -170,7 +172,7 @@ fn panel(puzzle: Puzzle, index: Size, span: Int, at: Place, width: F64) -> Html 
 }
 
 pub fn draw(puzzle: Puzzle, labeling: Labeling) -> Text {
-  title = puzzle.order.difficulty.added_to(plain_title)
+  title = page_text.title(plain_title, puzzle.order.difficulty)
   land = map_art.land(puzzle.ground, puzzle.contours)
   var parts: List<Html> = [
     "<defs><g id=\"land\">{land}</g></defs>",
@@ -186,5 +188,5 @@ pub fn draw(puzzle: Puzzle, labeling: Labeling) -> Text {
   (decoys, bottom) =
     decoy_notes.draw(puzzle.lineup, puzzle.contours, grid.bottom(puzzle.lineup.trails.size))
   parts.push(decoys)
-  svg.page(title, parts, bottom, footer: puzzle.command(labeling))
+  svg.page(title, parts, bottom, foot: page_text.foot(puzzle, labeling))
 }

@@ -6,6 +6,9 @@ import ./terrain { Level, Place, Terrain }
 // A height that's written in a gap in a contour. `contour` is a position in the map's list of them.
 pub data Label { contour: Size, level: Level, span: Segment }
 
+// Which contours a sheet labels. It's no part of an Order, so it can't change the puzzle.
+pub type Labeling = all | heavy
+
 // These are all in pixels.
 const label_length = 23.0
 const max_bow = 2.0  // how far a contour may curve away from its label

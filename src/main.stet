@@ -3,8 +3,10 @@ import file_details
 import io
 import ./check_code { CheckCode }
 import ./key
+import ./labels { Labeling }
+import ./order { DecoyCount, Difficulty, Order, TrailCount }
 import ./output { Page }
-import ./puzzle { DecoyCount, Difficulty, Labeling, Order, Puzzle, TrailCount }
+import ./puzzle { Puzzle }
 import ./sheet
 
 // Makes a contour map puzzle, and prints its practice sheet as SVG.

@@ -5,39 +5,15 @@ import ./contours { Contour, are_traced, never_cross_or_touch, skip_no_level }
 import ./counting
 import ./dealing { Hand }
 import ./ink
-import ./labels { Label }
+import ./labels { Label, Labeling }
 import ./lineup { Lineup, is_same_ended_decoy }
 import ./misreading { Misreading, is_landform }
 import ./mountain
+import ./order { Order }
 import ./profile { Profile }
 import ./route { Route }
 import ./terrain { Terrain }
 import ./trail { Trail }
-
-// The map has room for five trails, and each trail can be misread in two ways.
-pub type TrailCount = Int where 2 <= it <= 5
-pub type DecoyCount = Int where 0 <= it <= 10
-
-// An easy sheet is the normal puzzle with help added. A hard one is a puzzle of its own, whose
-// profiles have no heights.
-pub type Difficulty = easy | normal | hard
-
-// Returns a page's title, with any difficulty but normal named after it.
-pub fn Difficulty.added_to(self, title: Str) -> Text {
-  if self is :normal { title } else { "{title} ({@name})" }
-}
-
-// Which contours a sheet labels. It's no part of an Order, so it can't change the puzzle.
-pub type Labeling = all | heavy
-
-pub data Order {
-  seed: u64,
-  trails: TrailCount,
-  decoys: DecoyCount,
-  difficulty: Difficulty = :normal,
-} where decoys <= 2 * trails, difficulty != :hard or decoys >= trails
-
-fn Order.is_hard(self) -> Bool { @difficulty is :hard }
 
 pub type Puzzle {
   pub readonly order: Order,
@@ -83,15 +59,6 @@ pub fn Puzzle.shown_labels(self, labeling: Labeling) -> List<Label> {
   if labeling is :all { return @labels }
   crossings = @lineup.trails.flat_map(trail => trail.crossings)
   counting.needed_labels(@ground, @contours, @labels, crossings)
-}
-
-// The command that makes this very puzzle again, or else refuses.
-pub fn Puzzle.command(self, labeling: Labeling) -> Text {
-  Order { seed, trails, decoys, difficulty } = @order
-  var options = "--seed {seed} --trails {trails} --decoys {decoys}"
-  if difficulty is not :normal { options += " --difficulty {difficulty.name}" }
-  if labeling is not :all { options += " --labels {labeling.name}" }
-  "contours {options} --check {@code()}"
 }
 
 pub type NoPuzzle { seed: u64 }

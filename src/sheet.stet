@@ -5,10 +5,13 @@ import vectors { vec2 }
 import ./chart { Chart }
 import ./geometry { direction }
 import ./ink
+import ./labels { Labeling }
 import ./lineup
 import ./map_art
-import ./puzzle { Difficulty, Labeling, Puzzle }
+import ./order { Difficulty }
+import ./page_text
 import ./profile { Profile }
+import ./puzzle { Puzzle }
 import ./svg { Font, content_width, margin }
 import ./terrain { Place, level_meters, meters_per_pixel }
 
@@ -175,7 +178,7 @@ fn lettered_chart(
 
 pub fn draw(puzzle: Puzzle, labeling: Labeling) -> Text {
   difficulty = puzzle.order.difficulty
-  title = difficulty.added_to(plain_title)
+  title = page_text.title(plain_title, difficulty)
   choices = puzzle.lineup.choices
   layout = Layout.of(difficulty)
   corner = vec2(margin, map_top + puzzle.ground.depth())
@@ -204,5 +207,5 @@ pub fn draw(puzzle: Puzzle, labeling: Labeling) -> Text {
     )
   }
 
-  svg.page(title, parts, grid.bottom(choices.size), footer: puzzle.command(labeling))
+  svg.page(title, parts, grid.bottom(choices.size), foot: page_text.foot(puzzle, labeling))
 }

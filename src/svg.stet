@@ -102,10 +102,10 @@ fn paper_size(millimeters: Int) -> Html {
 }
 
 // Returns a whole file, which is as tall as A4 unless its parts reach lower.
-pub fn page(title: Str, parts: [Html], parts_bottom: F64, footer: Str) -> Text {
+pub fn page(title: Str, parts: [Html], parts_bottom: F64, foot: Str) -> Text {
   height = max(parts_bottom + 40.0, a4_height)
   small_print = Font { size: 8.5, color: faint_ink, anchor: :end }
-  footnote = text(vec2(page_width - margin, height - 28.0), footer, small_print)
+  footnote = text(vec2(page_width - margin, height - 28.0), foot, small_print)
   millimeters = (height * 210.0 / page_width).round().to_int() else panic("a page has a height")
   file: Html = """
     <svg xmlns="http://www.w3.org/2000/svg" width="210mm" height="{millimeters}mm" viewBox="0 0 {number(page_width)} {number(height)}" font-family="Helvetica, Arial, 'Liberation Sans', sans-serif" stroke-linejoin="round" stroke-linecap="round">
