@@ -16,20 +16,20 @@ pub fn Hand.calls_for(self, mistake: Misreading, truth: Profile) -> Bool {
       or (truth.steps.any(step => step <= fold.from) and truth.steps.any(step => step > fold.to)))
 }
 
-// Gives each trail one decoy before any gets a second, and uses both kinds about equally. On a
-// hard sheet, every trail's first decoy is an inverted one that keeps its ends.
+// Gives each trail one decoy before any gets a second, and uses both kinds about equally. With
+// `keeps_ends`, every trail's first decoy is an inverted one that keeps its ends.
 //
 // An inverted valley lies above the true walk and an inverted ridge below it. So a coin picks the
 // first, and then they take turns, or a pupil could tell whether to pick the lower curve.
-pub fn deal(edit rng: Rng, trails: Int, decoys: Int, is_hard: Bool = false) -> List<Hand> {
+pub fn deal(edit rng: Rng, trails: Int, decoys: Int, keeps_ends: Bool) -> List<Hand> {
   var hands = List<Hand>(), is_valley = rng.chance(0.5)
   for turn in 0..trails {
     (gets_one, gets_two) = (turn < decoys, turn + trails < decoys)
-    if gets_two or (gets_one and (is_hard or turn % 2 == 0)) {
+    if gets_two or (gets_one and (keeps_ends or turn % 2 == 0)) {
       hands.push(Hand {
         inverted: if is_valley { :valley } else { :ridge },
         has_reversal: gets_two,
-        keeps_ends: is_hard,
+        keeps_ends,
       })
 
       is_valley = not is_valley

@@ -9,7 +9,7 @@ test "each trail gets one decoy before any gets a second, and both landforms are
   var rng = random.new(seed)
   for trails in 2..=5 {
     for decoys in 0..=2 * trails {
-      hands = deal(edit rng, trails, decoys)
+      hands = deal(edit rng, trails, decoys, keeps_ends: false)
       expect hands.size == trails and hands.sum(hand => hand.size()) == decoys
       expect hands.all(hand => hands.all(other => hand.size() - other.size() <= 1))
       valleys = hands.count(hand => hand.inverted == :valley)
@@ -25,7 +25,7 @@ test "at every size, an inverted decoy is as often a valley as a ridge, with or 
   has_reversal = each(false, true)
   for decoys in 0..=2 * trails {
     landforms = List
-      .filled_by(1000, _ => deal(edit rng, trails, decoys))
+      .filled_by(1000, _ => deal(edit rng, trails, decoys, keeps_ends: false))
       .flat_map(hands => hands.filter(hand => hand.has_reversal == has_reversal))
       .filter_map(hand => hand.inverted)
     valleys = landforms.count(landform => landform == :valley)
@@ -39,7 +39,7 @@ test "on a hard sheet, every trail's landform is inverted in turn, and the rest 
   var rng = random.new(seed)
   for trails in 2..=5 {
     for decoys in trails..=2 * trails {
-      hands = deal(edit rng, trails, decoys, is_hard: true)
+      hands = deal(edit rng, trails, decoys, keeps_ends: true)
       expect hands.size == trails
         and hands.all(hand => hand.inverted is not none and hand.keeps_ends)
       expect hands.count(hand => hand.has_reversal) == decoys - trails

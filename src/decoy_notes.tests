@@ -4,6 +4,6 @@ expect describe("Owl", :ridge, is_reversed: true) == "Owl backward, a ridge read
 expect describe("Owl", :hilltop, is_reversed: false) == "Owl with a hilltop read as a hollow"
 
 test "with no decoys, the section takes no room" {
-  (section, bottom) = draw(Lineup.new(), [], 700.0)
+  (section, bottom) = draw(Lineup.new(has_heights: true), [], 700.0)
   expect section.text() == "" and bottom == 700.0
 }

@@ -55,7 +55,7 @@ pub type Lineup {
       }
   }
 
-pub fn Lineup.new(has_heights: Bool = true) -> Lineup { Lineup { has_heights } }
+pub fn Lineup.new(has_heights: Bool) -> Lineup { Lineup { has_heights } }
 
 // The contours that cross the trail on the map are the ones that the profile crosses, in order.
 pub spec fn matches(trail: Trail, choice: Choice) -> Bool {

@@ -14,7 +14,7 @@ fn across_ridge(from: Int, to: Int) -> Trail {
 }
 
 fn lineup_of(from: Int, to: Int) -> Lineup {
-  var lineup = Lineup.new()
+  var lineup = Lineup.new(has_heights: true)
   _ = lineup.add_trail(across_ridge(from, to))
   lineup
 }

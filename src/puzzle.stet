@@ -196,14 +196,14 @@ fn try_mountain(edit rng: Rng, order: Order, hands: [Hand]) -> Puzzle? {
   if not ink.stays_apart(lines) { return none }
 
   var laid = try lay_trails(edit rng, ground, lines, hands)
-  var lineup = Lineup.new(has_heights: not order.is_hard())
+  var lineup = Lineup.new(order.difficulty.has_heights)
   rng.shuffle(edit laid)
   for dealt in laid { _ = lineup.add_trail(dealt.trail) }
   if lineup.trails.size != order.trails { return none }
   for trail, dealt in laid { add_decoys(edit rng, edit lineup, ground, trail, dealt.hand) }
   lineup.shuffle(edit rng)
   if lineup.choices.size != order.trails + order.decoys { return none }
-  if order.is_hard() and not lineup.has_same_ended_decoys() { return none }
+  if order.difficulty.keeps_ends and not lineup.has_same_ended_decoys() { return none }
 
   heights = labels.place(ground, lines, lineup.trails.flat_map(trail => trail.route.footprint()))
   if not lineup.trails.all(trail => shows_heights(heights, trail)) { return none }
@@ -214,9 +214,9 @@ fn search(order: Order) -> Puzzle uses nothing {
   claim if succeeds { result.order == order }
 
   // The hands get numbers of their own, so that nothing on the map hints at them.
-  seed = if order.is_hard() { order.seed ^ hard_salt } else { order.seed }
+  seed = if order.difficulty is :hard { order.seed ^ hard_salt } else { order.seed }
   var rng = random.new(seed), dealer = random.new(~seed)
-  hands = dealing.deal(edit dealer, order.trails, order.decoys, is_hard: order.is_hard())
+  hands = dealing.deal(edit dealer, order.trails, order.decoys, order.difficulty.keeps_ends)
   for _ in 0..mountains_to_try {
     if try_mountain(edit rng, order, hands) is some(puzzle) { return puzzle }
   }
@@ -228,7 +228,8 @@ fn search(order: Order) -> Puzzle uses nothing {
 pub fn make(order: Order) -> Puzzle uses nothing {
   claim if succeeds { result.order == order }
 
-  found = search(Order { ..order, difficulty: if order.is_hard() { :hard } else { :normal } })
+  difficulty = if order.difficulty is :easy { :normal } else { order.difficulty }
+  found = search(Order { ..order, difficulty })
   Puzzle { ..found, order }
 }
 

@@ -57,16 +57,16 @@ fn Layout.of(difficulty: Difficulty) -> Layout {
 }
 
 fn map(puzzle: Puzzle, labeling: Labeling) -> Html {
-  is_easy = puzzle.order.difficulty is :easy
+  has_help = puzzle.order.difficulty.has_help
   labels = puzzle.shown_labels(labeling)
-  land = if is_easy {
+  land = if has_help {
     map_art.tinted_land(puzzle.ground, puzzle.contours, labels)
   } else {
     map_art.land(puzzle.ground, puzzle.contours)
   }
 
   var parts: List<Html> = [land]
-  parts += labels.map(label => map_art.label(label, is_on_tint: is_easy))
+  parts += labels.map(label => map_art.label(label, is_on_tint: has_help))
   for i, trail in puzzle.lineup.trails {
     blaze = map_art.blaze(i)
     parts.push(svg.group("trail", vec2(0.0, 0.0), [
@@ -75,7 +75,7 @@ fn map(puzzle: Puzzle, labeling: Labeling) -> Html {
     ]))
   }
 
-  if is_easy {
+  if has_help {
     crossings = puzzle.lineup.trails.flat_map(trail => trail.crossings)
     parts.push(map_art.dots(crossings.map(crossing => crossing.place)))
   }
@@ -170,9 +170,9 @@ fn lettered_chart(
   plot = Chart.in_cell(profile.bounds(), span, width)
   var parts: List<Html> = [
     svg.text(vec2(0.0, -5.0), "{lineup.letter(position)}", Font { size: 14.0, is_bold: true }),
-    plot.draw(profile, has_heights: difficulty != :hard),
+    plot.draw(profile, difficulty.has_heights),
   ]
-  if difficulty is :easy { parts.push(plot.dots(profile)) }
+  if difficulty.has_help { parts.push(plot.dots(profile)) }
   svg.group("profile", at + chart.cell_inset, parts)
 }
 
