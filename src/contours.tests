@@ -1,4 +1,5 @@
 import ./geometry { segments }
+import ./grounds { HalfIntervals, rough_ground }
 import ./svg
 import ./terrain { max_height }
 
@@ -61,13 +62,10 @@ fn expect_sound_contours(ground: Terrain) {
   }
 }
 
-// Half of these heights lie exactly on a level, and many are equal.
-type HalfIntervals = Int where 0 <= it <= 8
-
 test "on rough ground, contours don't touch, stop short or go missing" (
   nodes: [HalfIntervals; 16],
 ) {
-  expect_sound_contours(Terrain(3, 3, (column, row) => nodes[4 * row + column] * interval / 2))
+  expect_sound_contours(rough_ground(nodes))
 }
 
 test "contours stay apart on the steepest cliff" {

@@ -1,4 +1,4 @@
-import ./terrain { interval }
+import ./grounds { HalfIntervals, expect_sound_regions, rough_ground }
 
 test "two hilltops are regions of their own, with one region around both" {
   ground = Terrain(4, 2, (column, row) => if row == 1 and column % 2 == 1 { 3000 } else { 1000 })
@@ -22,23 +22,10 @@ test "of a hill's two rings and a line across the map, only the inner ring is an
     == [(1, false), (1, false), (2, true)]
 }
 
-// Half of these heights lie exactly on a level, and many are equal.
-type HalfIntervals = Int where 0 <= it <= 8
-
 test "on rough ground, each contour adds a region, and none borders one that's two levels away" (
   nodes: [HalfIntervals; 16],
 ) {
-  ground = Terrain(3, 3, (column, row) => nodes[4 * row + column] * interval / 2)
+  ground = rough_ground(nodes)
   lines = contours.trace(ground)
-  var borders = Map<Size, List<Int>>()
-  for i, pair in sides(ground, lines) {
-    for region in [pair.outer, pair.inner] {
-      borders.get_or_insert(region, []).push(lines[i].level)
-    }
-  }
-
-  expect lines.is_empty() or borders.keys().sorted() == List.filled_by(lines.size + 1, i => i)
-  for _, levels in borders {
-    expect levels.all(one => levels.all(other => one - other <= 1))
-  }
+  expect_sound_regions(lines, sides(ground, lines))
 }

@@ -1,4 +1,5 @@
 import vectors { vec2 }
+import ./grounds { expect_sound_regions }
 import ./terrain { interval }
 
 test "a place is on its own piece of a contour" {
@@ -15,15 +16,5 @@ test "on rough ground, each piece adds a region, and none borders one that's two
 ) {
   ground = Terrain(4, 4, (column, row) => interval + nodes[5 * row + column])
   map = cut_at_frame(ground, contours.trace(ground))
-  var borders = Map<Size, List<Int>>()
-  for i, pair in map.sides {
-    for region in [pair.outer, pair.inner] {
-      borders.get_or_insert(region, []).push(map.lines[i].level)
-    }
-  }
-
-  expect map.lines.is_empty() or borders.size == map.lines.size + 1
-  for _, levels in borders {
-    expect levels.all(one => levels.all(other => one - other <= 1))
-  }
+  expect_sound_regions(map.lines, map.sides)
 }

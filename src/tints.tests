@@ -1,5 +1,6 @@
 import vectors { vec2 }
 import ./geometry { Segment, segments }
+import ./grounds { HalfIntervals, rough_ground }
 import ./terrain { cell_pixels }
 
 fn is_inside_odd(outlines: [List<Place>], place: Place) -> Bool {
@@ -8,13 +9,10 @@ fn is_inside_odd(outlines: [List<Place>], place: Place) -> Bool {
   edges.count(edge => ray.crossing(edge) is not none) % 2 == 1
 }
 
-// Half of these heights lie exactly on a level, and many are equal.
-type HalfIntervals = Int where 0 <= it <= 8
-
 test "on rough ground, a tint covers just the nodes that reach its level" (
   nodes: [HalfIntervals; 16],
 ) {
-  ground = Terrain(3, 3, (column, row) => nodes[4 * row + column] * interval / 2)
+  ground = rough_ground(nodes)
   lines = contours.trace(ground)
   for level in 0..=5 {
     outlines = ground_above(ground, lines, level)
