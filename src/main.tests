@@ -1,6 +1,9 @@
 // These tests run the real main on a simulated machine.
 import file_trees
 import server/scenarios { CommandResult, main_host, read_file, run_command, write_file }
+import ./pages {
+  answers_in, captions_in, foot_of, labels_in, thin_labels_in, trails_tagged, words_in,
+}
 
 fn with_tool(scene: fn()) { scenarios.run(main, autostart: false, files: [], scene) }
 
@@ -39,12 +42,6 @@ test "a sheet that can't be saved exits with 3" with scenarios {
     failed = run_command("--seed 7 --out missing/sheet.svg")
     expect failed.exit_code == 3 and failed.stderr.contains("no such file or folder")
   })
-}
-
-// Returns the options of the command at the foot of a page.
-fn foot_of(page: Str) -> Text {
-  (_, some(rest)) = page.cut_text(">contours --seed") else panic("the page has a footer")
-  "--seed{rest.cut('<').0}"
 }
 
 test "the command at the foot of a sheet makes it again" with scenarios {
@@ -94,18 +91,6 @@ test "a printed sheet's command still gives its answers" with scenarios {
     expect run_command("{foot} --out sheet.svg --key key.svg") == CommandResult {}
     expect read_file("key.svg") is some(saved) and answers_in(saved) == answers
   })
-}
-
-// Returns each trail's name and letter, as a key gives them.
-fn answers_in(page: Str) -> Text {
-  words = page.split_text("</text>").filter_map(part => part.cut_last('>').1)
-  var answers = List<Text>()
-  for i in 1..words.size {
-    letter = words[i].strip_prefix("is profile ") else continue
-    answers.push("{words[i - 1]} {letter}")
-  }
-
-  answers.join(", ")
 }
 
 test "another code exits with 4, and doesn't give the right one" with scenarios {
@@ -257,13 +242,6 @@ test "easy and hard pages name their difficulty beside the title, and still fit 
   })
 }
 
-// Returns the heights that are written on a sheet's map.
-fn labels_in(page: Str) -> List<Int> {
-  page.split_text(`<g class="label"`).list()[1..].map(label => {
-    label.cut_text("</text>").0.cut_last('>').1?.to_int() else panic("a label is a height")
-  })
-}
-
 test "--labels heavy labels just the heavy contours, and is in the foot of both pages"
     with scenarios {
   with_tool(() => {
@@ -283,7 +261,7 @@ test "--labels heavy labels just the heavy contours, and is in the foot of both 
 test "a thin contour that could be 2060 m or 2080 m keeps its label" with scenarios {
   with_tool(() => {
     page = run_command("--seed 2 --labels heavy --check 922280").stdout
-    expect labels_in(page).filter(meters => meters % 100 != 0) == [2060]
+    expect thin_labels_in(page) == [2060]
   })
 }
 
@@ -418,27 +396,28 @@ test "a height that depends on a line that runs into the frame gets one more lab
     options = "--seed {seed} --trails 4 --decoys 5 --labels heavy --check {code}"
     expect run_command("{options} --out sheet.svg --key key.svg") == CommandResult {}
     page = read_file("sheet.svg") else panic("it was saved")
-    expect labels_in(page).count(meters => meters % 100 != 0) == thin
+    expect thin_labels_in(page).size == thin
   })
 }
 
 test "the key calls a rise across a summit's ring a hilltop" with scenarios {
   with_tool(() => {
-    (options, caption) = each(
-      ("--seed 228 --trails 4 --decoys 5 --check 409045", "Lynx with a hilltop read as a hollow"),
+    (options, trail, caption) = each(
+      (
+        "--seed 228 --trails 4 --decoys 5 --check 409045",
+        "Lynx",
+        "H: Lynx with a hilltop read as a hollow",
+      ),
       (
         "--seed 8 --trails 4 --decoys 5 --difficulty hard --labels heavy --check 619072",
-        "Ibex backward, a hilltop read as a hollow",
+        "Ibex",
+        "E: Ibex backward, a hilltop read as a hollow",
       ),
     )
     expect run_command("{options} --out sheet.svg --key key.svg") == CommandResult {}
     saved = read_file("key.svg") else panic("it was saved")
-    words = saved.split_text("</text>").filter_map(part => part.cut_last('>').1)
-    at = words.find(caption) else panic("it has the caption")
-    expect words[at - 1] == if caption.starts_with("Lynx") { "H" } else { "E" }
-
-    // A trail's tag is the next word but one after its letter, past the compass's N.
-    name = words.find(caption.cut(' ').0) else panic("it has the trail")
-    expect words[name + 3] == "hilltop" and words.count(word => word == "hilltop") == 1
+    expect captions_in(saved).has(caption)
+    expect trails_tagged(saved, "hilltop") == [trail]
+    expect words_in(saved).count(word => word == "hilltop") == 1
   })
 }
