@@ -1,4 +1,4 @@
-// These tests run the real main on a simulated machine.
+// These tests run the real main on a simulated machine. They're grouped by subject.
 import file_trees
 import server/scenarios { CommandResult, main_host, read_file, run_command, write_file }
 import ./pages {
@@ -8,6 +8,8 @@ import ./pages {
 fn with_tool(scene: fn()) { scenarios.run(main, autostart: false, files: [], scene) }
 
 fn all_files() -> Map<Text, List<u8>> { main_host().edit_disk(disk => disk.files) }
+
+// ---- The sheet and the key ----
 
 test "a seed always makes the same sheet, whether it's printed or saved" with scenarios {
   with_tool(() => {
@@ -19,30 +21,43 @@ test "a seed always makes the same sheet, whether it's printed or saved" with sc
   })
 }
 
-test "a wrong option exits with 2" with scenarios {
+test "the key can be made later from the seed, and leaves the sheet as it was" with scenarios {
   with_tool(() => {
-    refused = run_command(
-      each(
-        "--seed -1",
-        "--seed x",
-        "--color",
-        "-s 7 -c 048213",
-        "-t 1",
-        "-t 6",
-        "-d -1",
-        "-t 2 -d 5",
-      )
-    )
-    expect refused.exit_code == 2 and refused.stdout == ""
+    sheet = run_command("-s 7 -t 2").stdout
+    expect run_command("-s 7 -t 2 --key key.svg") == CommandResult { stdout: sheet }
+    expect read_file("key.svg") is some(saved) and saved.contains("Contours: Key")
   })
 }
 
-test "a sheet that can't be saved exits with 3" with scenarios {
+test "the default sheet asks to be printed on A4, with no margins added" with scenarios {
   with_tool(() => {
-    failed = run_command("--seed 7 --out missing/sheet.svg")
-    expect failed.exit_code == 3 and failed.stderr.contains("no such file or folder")
+    expect run_command("-s 7").stdout.contains(`@page { size: 210mm 297mm; margin: 0 }`)
   })
 }
+
+test "the key calls a rise across a summit's ring a hilltop" with scenarios {
+  with_tool(() => {
+    (options, trail, caption) = each(
+      (
+        "--seed 228 --trails 4 --decoys 5 --check 409045",
+        "Lynx",
+        "H: Lynx with a hilltop read as a hollow",
+      ),
+      (
+        "--seed 8 --trails 4 --decoys 5 --difficulty hard --labels heavy --check 619072",
+        "Ibex",
+        "E: Ibex backward, a hilltop read as a hollow",
+      ),
+    )
+    expect run_command("{options} --out sheet.svg --key key.svg") == CommandResult {}
+    saved = read_file("key.svg") else panic("it was saved")
+    expect captions_in(saved).has(caption)
+    expect trails_tagged(saved, "hilltop") == [trail]
+    expect words_in(saved).count(word => word == "hilltop") == 1
+  })
+}
+
+// ---- The command at the foot ----
 
 test "the command at the foot of a sheet makes it again" with scenarios {
   with_tool(() => {
@@ -51,11 +66,15 @@ test "the command at the foot of a sheet makes it again" with scenarios {
   })
 }
 
-test "a slip in copying the foot doesn't give another puzzle's key" with scenarios {
+test "the command at the foot of a hard sheet makes both its pages again" with scenarios {
   with_tool(() => {
-    slipped = foot_of(run_command("--seed 7").stdout).replace("--decoys 5", "--decoys 6")
-    expect run_command("{slipped} --key key.svg").exit_code == 4
-    expect read_file("key.svg") is none
+    options = each("--seed 10", "--seed 1 --trails 2 --decoys 2")
+    expect run_command("{options} --difficulty hard --out sheet.svg --key key.svg")
+      == CommandResult {}
+    page = read_file("sheet.svg") else panic("it was saved")
+    expect foot_of(page).contains(" --difficulty hard --check ")
+    expect run_command("{foot_of(page)} --key again.svg") == CommandResult { stdout: page }
+    expect read_file("again.svg") == read_file("key.svg")
   })
 }
 
@@ -93,94 +112,7 @@ test "a printed sheet's command still gives its answers" with scenarios {
   })
 }
 
-test "another code exits with 4, and doesn't give the right one" with scenarios {
-  with_tool(() => {
-    refused = run_command("--seed 7 --trails 4 --decoys 5 --check 000000")
-    expect refused.exit_code == 4 and refused.stdout == ""
-    for words in ["not the same puzzle", "Compare the command with your sheet", "use the version"] {
-      expect refused.stderr.contains(words)
-    }
-
-    expect not refused.stderr.contains(foot_of(run_command("--seed 7").stdout).last_bytes(6))
-  })
-}
-
-test "another code leaves an earlier sheet and key as they were" with scenarios {
-  with_tool(() => {
-    write_file("sheet.svg", "my old sheet\n")
-    write_file("key.svg", "my old key\n")
-    refused =
-      run_command("--seed 7 --trails 2 --decoys 0 --check 999999 --out sheet.svg --key key.svg")
-    expect refused.exit_code == 4 and refused.stdout == ""
-    expect refused.stderr.contains("not the same puzzle")
-    expect read_file("sheet.svg") == "my old sheet\n" and read_file("key.svg") == "my old key\n"
-  })
-}
-
-test "a code that isn't six digits, or that has no seed, is a wrong option" with scenarios {
-  with_tool(() => {
-    refused = run_command(
-      each(
-        "--seed 7 --check 48213",
-        "--seed 7 --check +48213",
-        "--seed 7 --check -48213",
-        "--seed 7 --check 0048213",
-        "--seed 7 --check 04821x",
-        "--seed 7 --check ٤٨٢",
-        "--seed 7 --check=",
-        "--seed 7 --check",
-        "--check 048213",
-      )
-    )
-    expect refused.exit_code == 2 and refused.stdout == ""
-    expect refused.stderr.lines()[0].contains("--check")
-  })
-}
-
-test "the key can be made later from the seed, and leaves the sheet as it was" with scenarios {
-  with_tool(() => {
-    sheet = run_command("-s 7 -t 2").stdout
-    expect run_command("-s 7 -t 2 --key key.svg") == CommandResult { stdout: sheet }
-    expect read_file("key.svg") is some(saved) and saved.contains("Contours: Key")
-  })
-}
-
-test "the sheet and the key can't share a file" with scenarios {
-  with_tool(() => {
-    refused = run_command("-s 7 --out both.svg --key ./both.svg")
-    expect refused.exit_code == 2 and refused.stderr.contains("the same file")
-    expect read_file("both.svg") is none
-  })
-}
-
-test "no sheet is printed if its key can't be saved" with scenarios {
-  with_tool(() => {
-    failed = run_command("-s 7 -t 2 --key missing/key.svg")
-    expect failed.exit_code == 3 and failed.stdout == ""
-  })
-}
-
-test "the default sheet asks to be printed on A4, with no margins added" with scenarios {
-  with_tool(() => {
-    expect run_command("-s 7").stdout.contains(`@page { size: 210mm 297mm; margin: 0 }`)
-  })
-}
-
-test "an unknown difficulty, or a hard sheet with fewer decoys than trails, is a wrong option"
-    with scenarios {
-  with_tool(() => {
-    (options, named) = each(
-      ("--seed 7 --difficulty expert", "--difficulty"),
-      ("--seed 7 --difficulty Easy", "--difficulty"),
-      ("--seed 7 --difficulty", "--difficulty"),
-      ("--seed 7 --trails 3 --decoys 2 --difficulty hard", "--decoys"),
-      ("--seed 7 --decoys 0 --difficulty hard", "--decoys"),
-      ("--seed 7 --decoys 9 --difficulty hard", "--decoys"),
-    )
-    refused = run_command(options)
-    expect refused.exit_code == 2 and refused.stdout == "" and refused.stderr.contains(named)
-  })
-}
+// ---- Difficulties ----
 
 test "normal is the default, and isn't named on its pages" with scenarios {
   with_tool(() => {
@@ -210,26 +142,6 @@ test "an easy sheet has the normal sheet's code and answers" with scenarios {
   })
 }
 
-test "the command at the foot of a hard sheet makes both its pages again" with scenarios {
-  with_tool(() => {
-    options = each("--seed 10", "--seed 1 --trails 2 --decoys 2")
-    expect run_command("{options} --difficulty hard --out sheet.svg --key key.svg")
-      == CommandResult {}
-    page = read_file("sheet.svg") else panic("it was saved")
-    expect foot_of(page).contains(" --difficulty hard --check ")
-    expect run_command("{foot_of(page)} --key again.svg") == CommandResult { stdout: page }
-    expect read_file("again.svg") == read_file("key.svg")
-  })
-}
-
-test "a normal sheet's code is refused for a hard one" with scenarios {
-  with_tool(() => {
-    refused = run_command("--seed 7 --trails 4 --decoys 5 --difficulty hard --check 227490")
-    expect refused.exit_code == 4 and refused.stdout == ""
-    expect refused.stderr.contains("not the same puzzle")
-  })
-}
-
 test "easy and hard pages name their difficulty beside the title, and still fit on A4"
     with scenarios {
   with_tool(() => {
@@ -239,6 +151,19 @@ test "easy and hard pages name their difficulty beside the title, and still fit 
     expect page.contains("Contours ({name})</text>") and saved.contains("Key ({name})</text>")
     expect page.contains("size: 210mm 297mm") and saved.contains("size: 210mm 297mm")
     expect page.contains("contours, 20 m apart, and they all share one scale") == (name == "hard")
+  })
+}
+
+// ---- Labels ----
+
+test "--labels all is the default, and isn't in the foot" with scenarios {
+  with_tool(() => {
+    plain = run_command("--seed 1 --key plain.svg").stdout
+    expect run_command("--seed 1 --labels all --check 275167 --out sheet.svg --key key.svg")
+      == CommandResult {}
+    expect read_file("sheet.svg") == plain and read_file("key.svg") == read_file("plain.svg")
+    expect foot_of(plain) == "--seed 1 --trails 4 --decoys 5 --check 275167"
+    expect labels_in(plain).size == 39
   })
 }
 
@@ -265,22 +190,90 @@ test "a thin contour that could be 2060 m or 2080 m keeps its label" with scenar
   })
 }
 
-test "--labels all is the default, and isn't in the foot" with scenarios {
+test "a height that depends on a line that runs into the frame gets one more label" with scenarios {
   with_tool(() => {
-    plain = run_command("--seed 1 --key plain.svg").stdout
-    expect run_command("--seed 1 --labels all --check 275167 --out sheet.svg --key key.svg")
-      == CommandResult {}
-    expect read_file("sheet.svg") == plain and read_file("key.svg") == read_file("plain.svg")
-    expect foot_of(plain) == "--seed 1 --trails 4 --decoys 5 --check 275167"
-    expect labels_in(plain).size == 39
+    (seed, code, thin) = each((3984, "946619", 2), (4438, "608104", 1))
+    options = "--seed {seed} --trails 4 --decoys 5 --labels heavy --check {code}"
+    expect run_command("{options} --out sheet.svg --key key.svg") == CommandResult {}
+    page = read_file("sheet.svg") else panic("it was saved")
+    expect thin_labels_in(page).size == thin
   })
 }
 
-test "another code is refused with --labels heavy too" with scenarios {
+test "only with --labels heavy does the legend give the rules for counting, still on A4"
+    with scenarios {
   with_tool(() => {
-    refused = run_command("--seed 1 --labels heavy --check 275168")
-    expect refused.exit_code == 4 and refused.stdout == ""
-    expect refused.stderr.contains("not the same puzzle")
+    options = each(
+      "-s 1 -t 2 --difficulty easy",
+      "-s 1 -t 2 --difficulty normal",
+      "-s 1 -t 2 --difficulty hard",
+      "--seed 3 --trails 4 --decoys 5 --check 687550",
+      "--seed 3 --trails 4 --decoys 5 --difficulty easy --check 687550",
+    )
+    labeling = each("all", "heavy")
+    expect run_command("{options} --labels {labeling} --out sheet.svg --key key.svg")
+      == CommandResult {}
+    page = read_file("sheet.svg") else panic("it was saved")
+    expect words_in(page).has("heavy contours are 100 m apart") == (labeling == "heavy")
+    expect words_in(page).has("a closed ring is a hilltop") == (labeling == "heavy")
+    expect words_in(page).has("contours every 20 m, with heights in meters")
+    expect page.contains("size: 210mm 297mm")
+  })
+}
+
+// ---- Wrong options, which exit with 2 ----
+
+test "a wrong option exits with 2" with scenarios {
+  with_tool(() => {
+    refused = run_command(
+      each(
+        "--seed -1",
+        "--seed x",
+        "--color",
+        "-s 7 -c 048213",
+        "-t 1",
+        "-t 6",
+        "-d -1",
+        "-t 2 -d 5",
+      )
+    )
+    expect refused.exit_code == 2 and refused.stdout == ""
+  })
+}
+
+test "a code that isn't six digits, or that has no seed, is a wrong option" with scenarios {
+  with_tool(() => {
+    refused = run_command(
+      each(
+        "--seed 7 --check 48213",
+        "--seed 7 --check +48213",
+        "--seed 7 --check -48213",
+        "--seed 7 --check 0048213",
+        "--seed 7 --check 04821x",
+        "--seed 7 --check ٤٨٢",
+        "--seed 7 --check=",
+        "--seed 7 --check",
+        "--check 048213",
+      )
+    )
+    expect refused.exit_code == 2 and refused.stdout == ""
+    expect refused.stderr.lines()[0].contains("--check")
+  })
+}
+
+test "an unknown difficulty, or a hard sheet with fewer decoys than trails, is a wrong option"
+    with scenarios {
+  with_tool(() => {
+    (options, named) = each(
+      ("--seed 7 --difficulty expert", "--difficulty"),
+      ("--seed 7 --difficulty Easy", "--difficulty"),
+      ("--seed 7 --difficulty", "--difficulty"),
+      ("--seed 7 --trails 3 --decoys 2 --difficulty hard", "--decoys"),
+      ("--seed 7 --decoys 0 --difficulty hard", "--decoys"),
+      ("--seed 7 --decoys 9 --difficulty hard", "--decoys"),
+    )
+    refused = run_command(options)
+    expect refused.exit_code == 2 and refused.stdout == "" and refused.stderr.contains(named)
   })
 }
 
@@ -293,23 +286,68 @@ test "any other word for --labels is a wrong option, and it has no short form" w
   })
 }
 
-test "only with --labels heavy does the legend give the rules for counting" with scenarios {
+test "the sheet and the key can't share a file" with scenarios {
   with_tool(() => {
-    labeling = each("all", "heavy")
-    page =
-      run_command("-s 1 -t 2 --difficulty {each(Difficulty.all).name} --labels {labeling}").stdout
-    expect page.contains(">heavy contours are 100 m apart<") == (labeling == "heavy")
-    expect page.contains(">a closed ring is a hilltop<") == (labeling == "heavy")
-    expect page.contains(">contours every 20 m, with heights in meters<")
+    refused = run_command("-s 7 --out both.svg --key ./both.svg")
+    expect refused.exit_code == 2 and refused.stderr.contains("the same file")
+    expect read_file("both.svg") is none
   })
 }
 
-test "with --labels heavy, the legend says that a closed ring is a hilltop" with scenarios {
+// ---- Refused codes, which exit with 4 ----
+
+test "another code exits with 4, and doesn't give the right one" with scenarios {
   with_tool(() => {
-    options = "--seed 3 --trails 4 --decoys 5{each("", " --difficulty easy")} --labels heavy"
-    expect run_command("{options} --check 687550 --out sheet.svg --key key.svg") == CommandResult {}
-    page = read_file("sheet.svg") else panic("it was saved")
-    expect page.contains(">a closed ring is a hilltop<") and page.contains("size: 210mm 297mm")
+    refused = run_command("--seed 7 --trails 4 --decoys 5 --check 000000")
+    expect refused.exit_code == 4 and refused.stdout == ""
+    for words in ["not the same puzzle", "Compare the command with your sheet", "use the version"] {
+      expect refused.stderr.contains(words)
+    }
+
+    expect not refused.stderr.contains(foot_of(run_command("--seed 7").stdout).last_bytes(6))
+  })
+}
+
+test "a wrong code is refused on a hard sheet, and with --labels heavy" with scenarios {
+  with_tool(() => {
+    refused = run_command(
+      each(
+        // the normal sheet's code
+        "--seed 7 --trails 4 --decoys 5 --difficulty hard --check 227490",
+        "--seed 1 --labels heavy --check 275168",
+      )
+    )
+    expect refused.exit_code == 4 and refused.stdout == ""
+    expect refused.stderr.contains("not the same puzzle")
+  })
+}
+
+test "a slip in copying the foot doesn't give another puzzle's key" with scenarios {
+  with_tool(() => {
+    slipped = foot_of(run_command("--seed 7").stdout).replace("--decoys 5", "--decoys 6")
+    expect run_command("{slipped} --key key.svg").exit_code == 4
+    expect read_file("key.svg") is none
+  })
+}
+
+test "another code leaves an earlier sheet and key as they were" with scenarios {
+  with_tool(() => {
+    write_file("sheet.svg", "my old sheet\n")
+    write_file("key.svg", "my old key\n")
+    refused =
+      run_command("--seed 7 --trails 2 --decoys 0 --check 999999 --out sheet.svg --key key.svg")
+    expect refused.exit_code == 4 and refused.stdout == ""
+    expect refused.stderr.contains("not the same puzzle")
+    expect read_file("sheet.svg") == "my old sheet\n" and read_file("key.svg") == "my old key\n"
+  })
+}
+
+// ---- Failed saves, which exit with 3 ----
+
+test "a sheet that can't be saved exits with 3" with scenarios {
+  with_tool(() => {
+    failed = run_command("--seed 7 --out missing/sheet.svg")
+    expect failed.exit_code == 3 and failed.stderr.contains("no such file or folder")
   })
 }
 
@@ -329,6 +367,13 @@ test "a sheet that can't be saved leaves no new key" with scenarios {
     failed = run_command("--seed 2 --out pages --key key.svg")
     expect failed.exit_code == 3 and failed.stdout == "" and failed.stderr.contains("pages")
     expect all_files() == Map.of_pairs([("pages/old.svg", copy "my old sheet\n".bytes)])
+  })
+}
+
+test "no sheet is printed if its key can't be saved" with scenarios {
+  with_tool(() => {
+    failed = run_command("-s 7 -t 2 --key missing/key.svg")
+    expect failed.exit_code == 3 and failed.stdout == ""
   })
 }
 
@@ -387,37 +432,5 @@ test "with room for only part of its pages, a run prints nothing and leaves ever
       expect failed.exit_code == 3 and failed.stdout == ""
       expect all_files() == before
     }
-  })
-}
-
-test "a height that depends on a line that runs into the frame gets one more label" with scenarios {
-  with_tool(() => {
-    (seed, code, thin) = each((3984, "946619", 2), (4438, "608104", 1))
-    options = "--seed {seed} --trails 4 --decoys 5 --labels heavy --check {code}"
-    expect run_command("{options} --out sheet.svg --key key.svg") == CommandResult {}
-    page = read_file("sheet.svg") else panic("it was saved")
-    expect thin_labels_in(page).size == thin
-  })
-}
-
-test "the key calls a rise across a summit's ring a hilltop" with scenarios {
-  with_tool(() => {
-    (options, trail, caption) = each(
-      (
-        "--seed 228 --trails 4 --decoys 5 --check 409045",
-        "Lynx",
-        "H: Lynx with a hilltop read as a hollow",
-      ),
-      (
-        "--seed 8 --trails 4 --decoys 5 --difficulty hard --labels heavy --check 619072",
-        "Ibex",
-        "E: Ibex backward, a hilltop read as a hollow",
-      ),
-    )
-    expect run_command("{options} --out sheet.svg --key key.svg") == CommandResult {}
-    saved = read_file("key.svg") else panic("it was saved")
-    expect captions_in(saved).has(caption)
-    expect trails_tagged(saved, "hilltop") == [trail]
-    expect words_in(saved).count(word => word == "hilltop") == 1
   })
 }
