@@ -29,6 +29,18 @@ test "the key can be made later from the seed, and leaves the sheet as it was" w
   })
 }
 
+test "both pages replace the files that were there" with scenarios {
+  with_tool(() => {
+    write_file("sheet.svg", "my old sheet\n")
+    write_file("key.svg", "my old key\n")
+    expect run_command("-s 12 -t 3 -d 6 --check 434362 -o sheet.svg -k key.svg") == CommandResult {}
+    for name in ["sheet.svg", "key.svg"] {
+      expect read_file(name) is some(page)
+        and foot_of(page) == "--seed 12 --trails 3 --decoys 6 --check 434362"
+    }
+  })
+}
+
 test "the default sheet asks to be printed on A4, with no margins added" with scenarios {
   with_tool(() => {
     expect run_command("-s 7").stdout.contains(`@page { size: 210mm 297mm; margin: 0 }`)
@@ -75,6 +87,18 @@ test "the command at the foot of a hard sheet makes both its pages again" with s
     expect foot_of(page).contains(" --difficulty hard --check ")
     expect run_command("{foot_of(page)} --key again.svg") == CommandResult { stdout: page }
     expect read_file("again.svg") == read_file("key.svg")
+  })
+}
+
+test "the foot gives the whole order, from the least seed to the greatest" with scenarios {
+  with_tool(() => {
+    largest = "--seed 18446744073709551615 --trails 5 --decoys 10 --check 481174"
+    (options, foot) = each(
+      ("--seed 0 --trails 3 --check 952898", "--seed 0 --trails 3 --decoys 4 --check 952898"),
+      ("{largest} --key key.svg", largest),
+    )
+    expect run_command("{options} --out sheet.svg") == CommandResult {}
+    expect read_file("sheet.svg") is some(page) and foot_of(page) == foot
   })
 }
 
@@ -200,6 +224,14 @@ test "a height that depends on a line that runs into the frame gets one more lab
   })
 }
 
+test "a thin label stays, even if one that's put back for the frame makes it spare" with scenarios {
+  with_tool(() => {
+    options = "--seed 424 --trails 4 --decoys 5 --labels heavy --check 488546"
+    expect run_command("{options} --out sheet.svg --key key.svg") == CommandResult {}
+    expect read_file("sheet.svg") is some(page) and thin_labels_in(page).sorted() == [1940, 1960]
+  })
+}
+
 test "only with --labels heavy does the legend give the rules for counting, still on A4"
     with scenarios {
   with_tool(() => {
@@ -238,6 +270,18 @@ test "a wrong option exits with 2" with scenarios {
       )
     )
     expect refused.exit_code == 2 and refused.stdout == ""
+  })
+}
+
+test "a seed past 64 bits, or too many decoys, is named as the wrong option" with scenarios {
+  with_tool(() => {
+    (options, named) = each(
+      ("--seed 18446744073709551616", "--seed"),
+      ("--seed 7 --trails 2 --decoys 5", "--decoys"),
+    )
+    refused = run_command(options)
+    expect refused.exit_code == 2 and refused.stdout == ""
+    expect refused.stderr.lines()[0].contains(named)
   })
 }
 
@@ -288,9 +332,13 @@ test "any other word for --labels is a wrong option, and it has no short form" w
 
 test "the sheet and the key can't share a file" with scenarios {
   with_tool(() => {
+    if each(false, true) { write_file("both.svg", "my old page\n") }
+    before = all_files()
     refused = run_command("-s 7 --out both.svg --key ./both.svg")
-    expect refused.exit_code == 2 and refused.stderr.contains("the same file")
-    expect read_file("both.svg") is none
+    expect refused.exit_code == 2
+      and refused.stdout == ""
+      and refused.stderr.contains("the same file")
+    expect all_files() == before
   })
 }
 
@@ -374,6 +422,16 @@ test "no sheet is printed if its key can't be saved" with scenarios {
   with_tool(() => {
     failed = run_command("-s 7 -t 2 --key missing/key.svg")
     expect failed.exit_code == 3 and failed.stdout == ""
+  })
+}
+
+test "a key that can't be saved leaves my old sheet" with scenarios {
+  with_tool(() => {
+    write_file("sheet.svg", "my old sheet\n")
+    failed = run_command("--seed 7 --out sheet.svg --key missing/key.svg")
+    expect failed.exit_code == 3 and failed.stdout == ""
+    expect failed.stderr.contains("missing/key.svg")
+    expect read_file("sheet.svg") == "my old sheet\n"
   })
 }
 
