@@ -9,7 +9,8 @@ import sys
 import xml.etree.ElementTree as ElementTree
 from multiprocessing import Pool
 
-from pages import INTERVAL, groups, lines, make_pages, pairs, points, texts, transform
+from pages import INTERVAL, MAP_DEPTH, MAP_WIDTH, groups, lines, pairs, points, texts, transform
+from program import make_pages
 from solve import crossings, distance, read_chart, read_labels
 
 
@@ -85,12 +86,17 @@ def check_tints_along(path, contours, heights, tints):
     return {heights[index] - INTERVAL * max(sides) for (_, index), sides in zip(met, pairs(bands)) if index in heights}
 
 
+def quarters(size):
+    """Returns five places from one edge of the map to the other. Each just misses the contours' points."""
+    return [at + 0.003 for at in (0, size / 4, size / 2, size * 3 / 4, size - 0.01)]
+
+
 def check_tints(sheet):
     [painted], [drawn] = groups(sheet, "tints"), groups(sheet, "contours")
     contours, tints = lines(drawn), [outlines(path) for path in painted]
     heights = read_labels(sheet, contours)
-    paths = [[(-1, y + 0.003), (729, y + 0.003)] for y in (0, 110, 220, 330, 439.99)]
-    paths += [[(x + 0.003, -1), (x + 0.003, 441)] for x in (0, 182, 364, 546, 727.99)]
+    paths = [[(-1, y), (MAP_WIDTH + 1, y)] for y in quarters(MAP_DEPTH)]
+    paths += [[(x, -1), (x, MAP_DEPTH + 1)] for x in quarters(MAP_WIDTH)]
     floors = set().union(*(check_tints_along(path, contours, heights, tints) for path in paths))
     assert len(floors) == 1, "a tint isn't the same at one height everywhere"
     assert all(path.get("fill-rule") == "evenodd" for path in painted)

@@ -6,9 +6,10 @@ Each run has to leave its folder just as it was, and to print no sheet if it's t
 import itertools
 import os
 import resource
-import subprocess
 import tempfile
 from pathlib import Path
+
+from program import run
 
 # An easy sheet is larger than its key, and a normal one with many decoys is smaller.
 LARGER = {"out": "-s 1 -t 2 -d 0 --difficulty easy", "key": "-s 1 -t 2 -d 4"}
@@ -19,7 +20,7 @@ def contents(folder):
     return {path.name: (path.lstat()[:2], path.is_file() and path.read_bytes()) for path in folder.iterdir()}
 
 
-def run(options, stdout=subprocess.PIPE, size_limit=None):
+def run_among_files(options, size_limit=None, **how):
     """Runs the program among some earlier files. Returns how it ended, and the files before and after."""
     with tempfile.TemporaryDirectory(dir=".") as name:
         folder = Path(name)
@@ -30,13 +31,12 @@ def run(options, stdout=subprocess.PIPE, size_limit=None):
             (folder / f"{page}-to-new.svg").symlink_to(f"{page}-new.svg")
         before = contents(folder)
         limit = size_limit and (lambda: resource.setrlimit(resource.RLIMIT_FSIZE, (size_limit, size_limit)))
-        command = [os.environ["PROGRAM"], *options.split()]
-        ended = subprocess.run(command, cwd=folder, stdout=stdout, stderr=subprocess.PIPE, preexec_fn=limit)
+        ended = run(options, cwd=folder, preexec_fn=limit, **how)
         return ended, before, contents(folder)
 
 
 def check_fails(options, exit_code=3, **how):
-    ended, before, after = run(options, **how)
+    ended, before, after = run_among_files(options, **how)
     assert after == before, f"a failed run changed the files: {options}"
     assert ended.returncode == exit_code and not ended.stdout, f"{options}: {ended.returncode}"
     assert bool(ended.stderr) == (exit_code == 3), f"{options}: {ended.stderr}"
@@ -46,7 +46,7 @@ reader, closed_pipe = os.pipe()
 os.close(reader)
 for page, other in itertools.permutations(["out", "key"]):
     puzzle, files = LARGER[page], [f"--{other} {other}-{name}" for name in FILES]
-    ended, _, made = run(f"{puzzle} --out out-to-new.svg --key key-to-new.svg")
+    ended, _, made = run_among_files(f"{puzzle} --out out-to-new.svg --key key-to-new.svg")
     size = len(made[f"{page}-new.svg"][1])
     assert ended.returncode == 0 and size > len(made[f"{other}-new.svg"][1])
 

@@ -3,23 +3,21 @@
 
 Each run has to make that very puzzle, or else refuse and write nothing.
 """
-import os
 import re
-import subprocess
 import tempfile
 import xml.etree.ElementTree as ElementTree
 from pathlib import Path
 
 from pages import texts
+from program import run
 
 
-def run(options, files):
+def run_among(options, files):
     """Returns the exit code, what was printed, and what's left in a folder that had these files."""
     with tempfile.TemporaryDirectory(dir=".") as folder:
         for name, contents in files.items():
             Path(folder, name).write_bytes(contents)
-        command = [os.environ["PROGRAM"], *options.split()]
-        done = subprocess.run(command, cwd=folder, capture_output=True)
+        done = run(options, cwd=folder)
         return done.returncode, done.stdout, {path.name: path.read_bytes() for path in Path(folder).iterdir()}
 
 
@@ -36,17 +34,17 @@ def slips(options):
 
 
 def check_foot(options):
-    _, _, pages = run(f"{options} --out sheet.svg --key key.svg", {})
+    _, _, pages = run_among(f"{options} --out sheet.svg --key key.svg", {})
     [foot] = {texts(ElementTree.fromstring(page))[-1] for page in pages.values()}
     foot = foot.removeprefix("contours ")
     for outputs, earlier in [
         ("--key key.svg", {}),
         ("--out sheet.svg --key key.svg", {"sheet.svg": b"my old sheet", "key.svg": b"my old key"}),
     ]:
-        wanted = run(f"{options} {outputs}", earlier)
-        assert wanted[0] == 0 and run(f"{foot} {outputs}", earlier) == wanted, f"{foot} isn't its page's"
+        wanted = run_among(f"{options} {outputs}", earlier)
+        assert wanted[0] == 0 and run_among(f"{foot} {outputs}", earlier) == wanted, f"{foot} isn't its page's"
         for slip in slips(foot):
-            outcome = run(f"{slip} {outputs}", earlier)
+            outcome = run_among(f"{slip} {outputs}", earlier)
             assert outcome in (wanted, (2, b"", earlier), (4, b"", earlier)), f"{slip} makes another puzzle"
 
 

@@ -13,7 +13,8 @@ import sys
 from collections import defaultdict
 from multiprocessing import Pool
 
-from pages import groups, make_pages, pairs, read_meters, texts
+from pages import pairs, read_answers, read_curves, read_decoys
+from program import make_pages
 
 # Trails and decoys.
 DEFAULT_SIZE = (4, 5)
@@ -59,14 +60,12 @@ CLUES = [
 def read_leads(seed, size):
     """Returns each decoy's groups, and how much higher each clue is for it than for the true curve."""
     sheet, key = make_pages(seed, *size)
-    curves = {texts(chart)[0]: read_meters(chart) for chart in groups(sheet, "profile")}
-    truths = {texts(answer)[0]: curves[texts(answer)[1][-1]] for answer in groups(key, "answer")}
-    notes = [texts(note)[:2] for note in groups(key, "decoy")]
+    curves, answers, decoys = read_curves(sheet), read_answers(key), read_decoys(key)
     found = []
-    for letter, caption in notes:
-        trail, kind = caption.split()[0], "reversed" if "backward" in caption else "inverted"
-        alike = 1 + sum(other.split()[0] == trail for _, other in notes)
-        leads = {name: clue(curves[letter]) - clue(truths[trail]) for name, clue, _, _ in CLUES}
+    for decoy in decoys:
+        kind = "reversed" if decoy.is_backward else "inverted"
+        alike = 1 + sum(other.trail == decoy.trail for other in decoys)
+        leads = {name: clue(curves[decoy.letter]) - clue(curves[answers[decoy.trail]]) for name, clue, _, _ in CLUES}
         found.append((f"{kind} decoys among {alike} alike, at size {size}", leads))
         if size == DEFAULT_SIZE:
             found.append((kind, leads))

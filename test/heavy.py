@@ -11,10 +11,12 @@ from functools import cache
 from multiprocessing import Pool
 
 from easy import check_tints, written
-from pages import INTERVAL, groups, lines, make_pages, pairs, texts, transform
+from pages import INTERVAL, MAP_DEPTH, MAP_WIDTH, groups, lines, pairs, texts, transform
+from program import make_pages
 from solve import MIN_GAP, crossings, distance, read_label, read_labels, side
 
-FRAME = [(0.001, 0.001), (727.999, 0.001), (727.999, 439.999), (0.001, 439.999), (0.001, 0.001)]
+WEST, NORTH, EAST, SOUTH = 0.001, 0.001, MAP_WIDTH - 0.001, MAP_DEPTH - 0.001  # just inside the map
+FRAME = [(WEST, NORTH), (EAST, NORTH), (EAST, SOUTH), (WEST, SOUTH), (WEST, NORTH)]
 LETTER_WIDTH = 4.7  # pixels, a little over the mean in the legend's lines
 HEAVY_RULE, RING_RULE = "heavy contours are 100 m apart", "a closed ring is a hilltop"
 AT_THE_FRAME = [3984, 4438, 1122, 424, 5685]  # seeds where a line that runs into the frame could change a height
@@ -57,7 +59,7 @@ def check_legend(sheet):
 
 def depth(point):
     """Returns how far inside the map's edge a point is."""
-    return round(min(*point, 728 - point[0], 440 - point[1]), 2)
+    return round(min(*point, MAP_WIDTH - point[0], MAP_DEPTH - point[1]), 2)
 
 
 def is_ring(line):
@@ -82,7 +84,7 @@ def ways_to_follow(line, width):
             moved = list(line)
             for at in exits:
                 x, y = line[at]
-                moved[at] = min([(x, 0), (x, 440), (0, y), (728, y)], key=lambda edge: math.dist(edge, (x, y)))
+                moved[at] = min([(x, 0), (x, MAP_DEPTH), (0, y), (MAP_WIDTH, y)], key=lambda edge: math.dist(edge, (x, y)))
             parts = [moved[first : last + 1] for first, last in pairs([0, *exits, len(line) - 1])]
             yield [parts[-1] + parts[0][1:], *parts[1:-1]] if exits and is_ring(line) else parts
 
@@ -92,7 +94,7 @@ def find_regions(contours):
     edge, and across each ring."""
     regions = {(index, bank): {(index, bank)} for index in range(len(contours)) for bank in (False, True)}
     middles = [sum(y for _, y in ring) / len(ring) for ring in contours if is_ring(ring)]
-    for path in [FRAME] + [[(-1, y), (729, y)] for y in middles]:
+    for path in [FRAME] + [[(-1, y), (MAP_WIDTH + 1, y)] for y in middles]:
         met = []
         for a, b in pairs(path):
             for index, place in crossings([a, b], contours):

@@ -1,19 +1,11 @@
-"""Runs the built program and reads its SVG, for the scripts beside this file."""
-import os
+"""Reads the SVG of a sheet or a key, for the scripts beside this file."""
 import re
-import subprocess
-import xml.etree.ElementTree as ElementTree
+from collections import namedtuple
 
-INTERVAL = 20
+INTERVAL = 20  # meters between contours
+MAP_WIDTH, MAP_DEPTH = 728, 440  # pixels
 
-
-def make_pages(seed, trail_count, decoy_count, difficulty="normal", labels="all"):
-    """Returns a puzzle's sheet and its key."""
-    options = f"--seed {seed} --trails {trail_count} --decoys {decoy_count} --difficulty {difficulty} --labels {labels}"
-    print(options, flush=True)
-    sheet, key = f"sheet-{os.getpid()}.svg", f"key-{os.getpid()}.svg"
-    subprocess.run([os.environ["PROGRAM"], *options.split(), "--out", sheet, "--key", key], check=True)
-    return [ElementTree.parse(name).getroot() for name in (sheet, key)]
+Decoy = namedtuple("Decoy", "letter trail caption is_backward chart")
 
 
 def groups(node, role):
@@ -50,3 +42,20 @@ def read_meters(chart):
     low, *_, high = line_heights(axis)
     bottom, *_, top = (rule[0][1] for rule in lines(axis))
     return [low + (high - low) * (y - bottom) / (top - bottom) for _, y in curve]
+
+
+def read_answers(key):
+    """Returns the letter that the key gives each trail, by the trail's name."""
+    headings = (texts(answer)[:2] for answer in groups(key, "answer"))
+    return {name: re.fullmatch("is profile ([A-Z])", words)[1] for name, words in headings}
+
+
+def read_decoys(key):
+    """Returns what the key says of each false profile."""
+    notes = [(texts(note), note) for note in groups(key, "decoy")]
+    return [Decoy(letter, caption.split()[0], caption, "backward" in caption, note) for (letter, caption, *_), note in notes]
+
+
+def read_curves(sheet):
+    """Returns the heights along each lettered profile."""
+    return {texts(chart)[0]: read_meters(chart) for chart in groups(sheet, "profile")}

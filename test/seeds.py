@@ -4,14 +4,14 @@
 Each line there is the foot of a sheet that someone may have printed. If one is refused, undo the
 change that did it. Only a ticket that asks for new puzzles may change those lines.
 """
-import os
-import subprocess
 from multiprocessing.pool import ThreadPool
 from pathlib import Path
 
+from program import run
+
 
 def is_refused(foot):
-    return subprocess.run([os.environ["PROGRAM"], *foot.split()], capture_output=True).returncode != 0
+    return run(foot).returncode != 0
 
 
 feet = Path(__file__).with_name("seeds.txt").read_text().splitlines()

@@ -9,7 +9,9 @@ import sys
 from collections import defaultdict
 from multiprocessing import Pool
 
-from pages import INTERVAL, groups, line_heights, lines, make_pages, pairs, read_meters, texts, transform
+from pages import INTERVAL, MAP_DEPTH, MAP_WIDTH, groups, line_heights, lines, pairs, texts, transform
+from pages import read_answers, read_curves, read_decoys, read_meters
+from program import make_pages
 
 MIN_GAP = 0.5  # pixels of paper between a contour and another, or a trail's mark
 BEND = 4  # pixels along one contour, within which its ink may overlap
@@ -104,8 +106,8 @@ def read_labels(sheet, contours):
 
 
 def check_interval(contours, heights):
-    for y in range(21, 440, 40):
-        crossed = [index for index, _ in crossings([(0, y + 0.003), (728, y + 0.003)], contours)]
+    for y in range(21, MAP_DEPTH, 40):
+        crossed = [index for index, _ in crossings([(0, y + 0.003), (MAP_WIDTH, y + 0.003)], contours)]
         for one, other in pairs(crossed):
             if one in heights and other in heights:
                 assert abs(heights[one] - heights[other]) in (0, INTERVAL), "a contour is skipped"
@@ -217,16 +219,13 @@ def check_fold_mark(answer, notes, on_map, contours):
 
 
 def check_decoys_stay_near(sheet, key, is_hard):
-    curves = {texts(chart)[0]: read_meters(chart) for chart in groups(sheet, "profile")}
-    truths = {texts(answer)[0]: curves[texts(answer)[1][-1]] for answer in groups(key, "answer")}
-    for decoy in groups(key, "decoy"):
-        letter, caption = texts(decoy)[:2]
-        forward = curves[letter][::-1] if "backward" in caption else curves[letter]
-        truth = truths[caption.split()[0]]
+    curves, answers = read_curves(sheet), read_answers(key)
+    for decoy in read_decoys(key):
+        forward, truth = curves[decoy.letter][:: -1 if decoy.is_backward else 1], curves[answers[decoy.trail]]
         if is_hard:
             forward, truth = from_first(forward), from_first(truth)
         stray = max(abs(seen - real) for seen, real in zip(forward, truth))
-        assert stray <= MAX_STRAY, f"{letter} is {stray:.0f} m from its true walk"
+        assert stray <= MAX_STRAY, f"{decoy.letter} is {stray:.0f} m from its true walk"
 
 
 def check_puzzle(seed, trail_count, decoy_count, difficulty="normal"):
