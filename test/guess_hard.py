@@ -1,11 +1,11 @@
 #!/usr/bin/env python3
-"""Tries guess.py's clues on hard sheets, where a curve's height is just where it sits in its chart.
+"""Tries the clues in clues.py on hard sheets, where a curve's height is just where it sits in its chart.
 
 Give this a number to try that many seeds.
 """
 import sys
 
-from guess import check_guesses
+from clues import check_guesses
 
 if __name__ == "__main__":
     seed_count = int(sys.argv[1]) if len(sys.argv) > 1 else 100

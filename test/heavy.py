@@ -10,10 +10,11 @@ import xml.etree.ElementTree as ElementTree
 from functools import cache
 from multiprocessing import Pool
 
-from easy import check_tints, written
-from pages import INTERVAL, MAP_DEPTH, MAP_WIDTH, groups, lines, pairs, texts, transform
+from pages import INTERVAL, MAP_DEPTH, MAP_WIDTH, MIN_GAP
+from pages import groups, lines, read_label, read_labels, texts, transform, written
+from plane import crossings, distance, pairs, side
 from program import make_pages
-from solve import MIN_GAP, crossings, distance, read_label, read_labels, side
+from tints import check_tints
 
 WEST, NORTH, EAST, SOUTH = 0.001, 0.001, MAP_WIDTH - 0.001, MAP_DEPTH - 0.001  # just inside the map
 FRAME = [(WEST, NORTH), (EAST, NORTH), (EAST, SOUTH), (WEST, SOUTH), (WEST, NORTH)]

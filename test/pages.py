@@ -1,9 +1,14 @@
 """Reads the SVG of a sheet or a key, for the scripts beside this file."""
+import math
 import re
+import xml.etree.ElementTree as ElementTree
 from collections import namedtuple
+
+from plane import crossings
 
 INTERVAL = 20  # meters between contours
 MAP_WIDTH, MAP_DEPTH = 728, 440  # pixels
+MIN_GAP = 0.5  # pixels of paper between a contour and another, a trail's mark or the frame
 
 Decoy = namedtuple("Decoy", "letter trail caption is_backward chart")
 
@@ -28,13 +33,37 @@ def transform(node):
     return [float(number) for number in re.findall(r"-?[\d.]+", node.get("transform"))]
 
 
-def pairs(items):
-    return zip(items, items[1:])
+def written(nodes):
+    return [ElementTree.tostring(node) for node in nodes]
+
+
+def read_label(label, contours):
+    """Returns the contour that a label is on, and its height."""
+    middle = transform(label)[:2]
+    [owner] = [index for index, contour in enumerate(contours) if any(math.dist(point, middle) < 4 for point in contour)]
+    return owner, int(texts(label)[0])
+
+
+def read_labels(sheet, contours):
+    """Returns the height that's written on each labeled contour."""
+    heights = {}
+    for label in groups(sheet, "label"):
+        owner, height = read_label(label, contours)
+        assert height % INTERVAL == 0 and heights.setdefault(owner, height) == height
+    return heights
 
 
 def line_heights(axis):
     """Returns the heights of a chart's lines. If it doesn't give them, they count up from 0."""
     return [int(text) for text in texts(axis)] or [INTERVAL * i for i in range(len(lines(axis)))]
+
+
+def read_chart(chart, slip=0):
+    """Returns the height and the place of each crossing, with the curve `slip` pixels too low."""
+    [axis], [curve] = groups(chart, "heights"), lines(groups(chart, "curve")[0])
+    rules = [[(-1, a[1] - slip + 0.001), (999, b[1] - slip + 0.001)] for a, b in lines(axis)]
+    assert all(rules[-1][0][1] < y < rules[0][0][1] for _, y in curve), "a curve leaves its chart"
+    return [(line_heights(axis)[index], place) for index, place in crossings(curve, rules)]
 
 
 def read_meters(chart):

@@ -9,47 +9,15 @@ import sys
 from collections import defaultdict
 from multiprocessing import Pool
 
-from pages import INTERVAL, MAP_DEPTH, MAP_WIDTH, groups, line_heights, lines, pairs, texts, transform
-from pages import read_answers, read_curves, read_decoys, read_meters
+from pages import INTERVAL, MAP_DEPTH, MAP_WIDTH, MIN_GAP, groups, lines, texts, transform
+from pages import read_answers, read_chart, read_curves, read_decoys, read_labels, read_meters
+from plane import crossings, distance, gap, pairs, side
 from program import make_pages
 
-MIN_GAP = 0.5  # pixels of paper between a contour and another, or a trail's mark
 BEND = 4  # pixels along one contour, within which its ink may overlap
 ROUNDING = 0.01  # how far the SVG's two decimals can move a trail's points
 MAX_STRAY = 100.05  # meters from a decoy to its true walk, with 5 cm for the SVG's two decimals
 OPPOSITES = {"valley": "ridge", "ridge": "valley", "hilltop": "hollow"}
-
-
-def side(a, b, point):
-    return (b[0] - a[0]) * (point[1] - a[1]) - (b[1] - a[1]) * (point[0] - a[0])
-
-
-def distance(a, b, point):
-    dx, dy = b[0] - a[0], b[1] - a[1]
-    t = min(1, max(0, ((point[0] - a[0]) * dx + (point[1] - a[1]) * dy) / (dx * dx + dy * dy)))
-    return math.dist(point, (a[0] + t * dx, a[1] + t * dy))
-
-
-def gap(a, b, c, d):
-    if side(a, b, c) * side(a, b, d) < 0 and side(c, d, a) * side(c, d, b) < 0:
-        return 0
-    return min(distance(a, b, c), distance(a, b, d), distance(c, d, a), distance(c, d, b))
-
-
-def crossings(path, contours):
-    """Returns the contour and the place of each crossing along a path."""
-    found = []
-    for a, b in pairs(path):
-        cuts = []
-        for index, contour in enumerate(contours):
-            for c, d in pairs(contour):
-                if (side(a, b, c) > 0) != (side(a, b, d) > 0):
-                    before, after = side(c, d, a), side(c, d, b)
-                    if (before > 0) != (after > 0):
-                        cuts.append((before / (before - after), index))
-        for t, index in sorted(cuts):
-            found.append((index, (a[0] + t * (b[0] - a[0]), a[1] + t * (b[1] - a[1]))))
-    return found
 
 
 def check_ink_stays_apart(group):
@@ -89,36 +57,12 @@ def check_marks(trail, group):
             assert distance(a, b, route[-1]) - radius > needed, f"a contour touches {route[-1]}"
 
 
-def read_label(label, contours):
-    """Returns the contour that a label is on, and its height."""
-    middle = transform(label)[:2]
-    [owner] = [index for index, contour in enumerate(contours) if any(math.dist(point, middle) < 4 for point in contour)]
-    return owner, int(texts(label)[0])
-
-
-def read_labels(sheet, contours):
-    """Returns the height that's written on each labeled contour."""
-    heights = {}
-    for label in groups(sheet, "label"):
-        owner, height = read_label(label, contours)
-        assert height % INTERVAL == 0 and heights.setdefault(owner, height) == height
-    return heights
-
-
 def check_interval(contours, heights):
     for y in range(21, MAP_DEPTH, 40):
         crossed = [index for index, _ in crossings([(0, y + 0.003), (MAP_WIDTH, y + 0.003)], contours)]
         for one, other in pairs(crossed):
             if one in heights and other in heights:
                 assert abs(heights[one] - heights[other]) in (0, INTERVAL), "a contour is skipped"
-
-
-def read_chart(chart, slip=0):
-    """Returns the height and the place of each crossing, with the curve `slip` pixels too low."""
-    [axis], [curve] = groups(chart, "heights"), lines(groups(chart, "curve")[0])
-    rules = [[(-1, a[1] - slip + 0.001), (999, b[1] - slip + 0.001)] for a, b in lines(axis)]
-    assert all(rules[-1][0][1] < y < rules[0][0][1] for _, y in curve), "a curve leaves its chart"
-    return [(line_heights(axis)[index], place) for index, place in crossings(curve, rules)]
 
 
 def heights_of(found):
