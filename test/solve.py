@@ -6,7 +6,7 @@ It shares no code with the program. Give it a number to try that many seeds at e
 import itertools
 import math
 import sys
-from collections import defaultdict
+from collections import defaultdict, namedtuple
 from multiprocessing import Pool
 
 from pages import INTERVAL, MAP_DEPTH, MAP_WIDTH, MIN_GAP, groups, lines, texts, transform
@@ -18,6 +18,8 @@ BEND = 4  # pixels along one contour, within which its ink may overlap
 ROUNDING = 0.01  # how far the SVG's two decimals can move a trail's points
 MAX_STRAY = 100.05  # meters from a decoy to its true walk, with 5 cm for the SVG's two decimals
 OPPOSITES = {"valley": "ridge", "ridge": "valley", "hilltop": "hollow"}
+
+Crossing = namedtuple("Crossing", "height contour place")  # of a trail and a contour, on the map
 
 
 def check_ink_stays_apart(group):
@@ -66,7 +68,7 @@ def check_interval(contours, heights):
 
 
 def heights_of(found):
-    return [height for height, _ in found]
+    return [height for height, *_ in found]
 
 
 def from_first(heights):
@@ -107,14 +109,14 @@ def on_strip(strip, place):
     return moved.real, moved.imag
 
 
-def check_answer(answer, route, on_map):
+def check_links(answer, route, on_map):
     """Checks that a panel of the key links each of these crossings to its profile."""
     [piece], [strip], [chart] = (groups(answer, role) for role in ("piece", "strip", "profile"))
     assert lines(strip) == [route]
     on_chart, links = read_chart(chart), groups(answer, "link")
     assert heights_of(on_chart) == heights_of(on_map) == [int(texts(link)[0]) for link in links]
     [curve] = lines(groups(chart, "curve")[0])
-    for link, (_, map_place), (_, chart_place) in zip(links, on_map, on_chart):
+    for link, (_, _, map_place), (_, chart_place) in zip(links, on_map, on_chart):
         [path] = lines(link)
         start = complex(*on_strip(strip, map_place))
         assert abs(complex(*path[0]) - start - complex(*transform(piece))) < 0.2
@@ -129,37 +131,104 @@ def is_summit(ring, contours):
     return ring[0] == ring[-1] and not any(len(crossings([start, (-7, -3)], [ring])) % 2 for start in starts)
 
 
-def check_fold_mark(answer, notes, on_map, contours):
-    """Checks that a panel of the key marks what these decoys of its trail invert, and nothing else, and calls it
-    what the map shows it to be. `on_map` has the height, the contour and the place of each crossing."""
-    inverted, marks = [note for note in notes if " read as " in texts(note)[1]], groups(answer, "fold")
+def band_steps(band, strip, step_count):
+    """Checks that a shaded band follows its trail, and returns the steps of the walk that it runs between."""
+    route = [on_strip(strip, place) for place in lines(strip)[0]]
+    assert all(min(distance(*leg, point) for leg in pairs(route)) < 0.2 for point in band)
+    first, last = (round(fraction_along(route, band[end]) * step_count) for end in (0, -1))
+    length = sum(itertools.starmap(math.dist, pairs(band))) / transform(strip)[3]
+    assert abs(length - (last - first)) < 0.5, "the band leaves the trail"
+    return first, last
+
+
+def check_band_is_mirrored(first, last, landform, truth, decoy):
+    """Checks that a band's ends are at the height that the decoy is mirrored across, and that the true walk is
+    beyond that height between them."""
+    drawn = read_meters(decoy.chart)[:: -1 if decoy.is_backward else 1]
+    turn = max(range(len(truth)), key=lambda step: abs(drawn[step] - truth[step]))
+    rim, up = (drawn[turn] + truth[turn]) / 2, 1 if landform == "valley" else -1
+    assert first < turn < last and all(up * (rim - height) > -0.1 for height in truth[first + 1 : last])
+    assert all(up * (rim - truth[end]) < 0.1 for end in (first, last)), "the band stops short"
+
+
+def check_hilltop_is_named(landform, under_band, contours):
+    """Checks that a stretch with these crossings is called a hilltop just if it rises across an empty ring."""
+    is_hilltop = landform != "valley" and is_summit(contours[max(under_band).contour], contours)
+    assert (landform == "hilltop") == is_hilltop, f"that's no {landform}"
+
+
+def check_tag_place(mark, answer):
+    """Checks that a band's tag is near it, and clear of the panel's links."""
+    [band] = lines(mark)
+    left, top, width, height = (float(mark.find("{*}rect").get(name)) for name in ("x", "y", "width", "height"))
+    assert min(distance(a, b, (left + width / 2, top + height / 2)) for a, b in pairs(band)) < 40
+    for link in groups(answer, "link"):
+        x, y = (at - shift for at, shift in zip(lines(link)[0][0], transform(groups(answer, "piece")[0])))
+        assert not left - 4 < x < left + width + 4 or y > top + height + 4, "a tag hides a crossing or its link"
+
+
+def check_shading(answer, decoys, walk, contours):
+    """Checks that a panel of the key shades what these decoys of its trail invert, and nothing else."""
+    inverted, marks = [decoy for decoy in decoys if " read as " in decoy.caption], groups(answer, "fold")
     assert len(marks) == min(len(inverted), 1)
     [strip], truth = groups(answer, "strip"), read_meters(groups(answer, "profile")[0])
-    route = [on_strip(strip, place) for place in lines(strip)[0]]
-    for mark, note in itertools.product(marks, inverted):
-        [band], [landform], caption = lines(mark), texts(mark), texts(note)[1]
-        assert caption.endswith(f"a {landform} read as a {OPPOSITES[landform]}")
-        assert all(min(distance(*leg, point) for leg in pairs(route)) < 0.2 for point in band)
+    steps = [fraction_along(lines(strip)[0], crossing.place) * (len(truth) - 1) for crossing in walk]
+    for mark in marks:
+        [band], [landform] = lines(mark), texts(mark)
+        first, last = band_steps(band, strip, len(truth) - 1)
+        for decoy in inverted:
+            assert decoy.caption.endswith(f"a {landform} read as a {OPPOSITES[landform]}")
+            check_band_is_mirrored(first, last, landform, truth, decoy)
+        check_hilltop_is_named(landform, [met for met, step in zip(walk, steps) if first < step < last], contours)
+        check_tag_place(mark, answer)
 
-        # The band's ends are at the height that the decoy is mirrored across, and it's true beyond them.
-        first, last = (round(fraction_along(route, band[end]) * (len(truth) - 1)) for end in (0, -1))
-        drawn = read_meters(note)[:: -1 if "backward" in caption else 1]
-        turn = max(range(len(truth)), key=lambda step: abs(drawn[step] - truth[step]))
-        rim, up = (drawn[turn] + truth[turn]) / 2, 1 if landform == "valley" else -1
-        assert first < turn < last and all(up * (rim - height) > -0.1 for height in truth[first + 1 : last])
-        assert all(up * (rim - truth[end]) < 0.1 for end in (first, last)), "the band stops short"
-        length = sum(itertools.starmap(math.dist, pairs(band))) / transform(strip)[3]
-        assert abs(length - (last - first)) < 0.5, "the band leaves the trail"
-        steps = [fraction_along(lines(strip)[0], place) * (len(truth) - 1) for _, _, place in on_map]
-        _, highest, _ = max(crossing for crossing, step in zip(on_map, steps) if first < step < last)
-        is_hilltop = up == -1 and is_summit(contours[highest], contours)
-        assert (landform == "hilltop") == is_hilltop, f"that's no {landform}"
 
-        left, top, width, height = (float(mark.find("{*}rect").get(name)) for name in ("x", "y", "width", "height"))
-        assert min(distance(a, b, (left + width / 2, top + height / 2)) for a, b in pairs(band)) < 40
-        for link in groups(answer, "link"):
-            x, y = (at - shift for at, shift in zip(lines(link)[0][0], transform(groups(answer, "piece")[0])))
-            assert not left - 4 < x < left + width + 4 or y > top + height + 4, "a tag hides a crossing or its link"
+def check_panels(sheet, key, walks, contours):
+    """Checks that the key has a panel for each trail, in the sheet's order, with the right links and shading."""
+    for trail, answer in zip(groups(sheet, "trail"), groups(key, "answer"), strict=True):
+        [route], [name] = lines(trail), texts(trail)
+        assert texts(answer)[0] == name
+        check_links(answer, route, walks[name])
+        check_shading(answer, [decoy for decoy in read_decoys(key) if decoy.trail == name], walks[name], contours)
+
+
+def check_one_answer_each(profiles, key, walks, as_shown):
+    """Checks that no two profiles are alike, and that each trail matches just the one that the key names."""
+    assert len({tuple(as_shown(crossed)) for crossed in profiles.values()}) == len(profiles)
+    answers = read_answers(key)
+    for name, walk in walks.items():
+        matching = [letter for letter, crossed in profiles.items() if as_shown(crossed) == as_shown(heights_of(walk))]
+        assert matching == [answers[name]], f"{name} matches {matching}"
+
+
+def check_key_has_each_decoy(profiles, key, as_shown):
+    """Checks that every profile is in the key just once, and that each decoy there is the sheet's."""
+    decoys = read_decoys(key)
+    explained = [*read_answers(key).values(), *(decoy.letter for decoy in decoys)]
+    assert sorted(explained) == sorted(profiles), "the key doesn't explain every decoy"
+    for decoy in decoys:
+        assert as_shown(profiles[decoy.letter]) == as_shown(heights_of(read_chart(decoy.chart)))
+
+
+def check_caption(decoy, truth):
+    """Checks that a decoy is the mistake that its caption names, made on a walk that crosses these heights."""
+    forward = heights_of(read_chart(decoy.chart))[:: -1 if decoy.is_backward else 1]
+    changes = {(seen > real) - (seen < real) for seen, real in zip(forward, truth, strict=True)}
+    expected = {1} if "as a ridge" in decoy.caption else {-1} if " read as " in decoy.caption else set()
+    assert changes - {0} == expected, f"{decoy.letter} isn't {decoy.caption}"
+    changed = [i for i, (seen, real) in enumerate(zip(forward, truth)) if seen != real]
+    if changed:
+        fold = truth[changed[0] : changed[-1] + 1]
+        assert fold == fold[::-1] and len(set(fold)) == len(fold) / 2, "that's not one landform"
+        assert len({forward[i] + truth[i] for i in changed}) == 1, "that's not its mirror image"
+
+
+def check_ends_give_nothing_away(key, walks):
+    """Checks that each trail has a decoy that isn't reversed, and has its first and last crossings."""
+    for name, walk in walks.items():
+        forward = [read_chart(decoy.chart) for decoy in read_decoys(key) if decoy.trail == name and not decoy.is_backward]
+        ends = [heights_of([crossed[0], crossed[-1]]) for crossed in forward]
+        assert [walk[0].height, walk[-1].height] in ends, "a trail's ends give it away"
 
 
 def check_decoys_stay_near(sheet, key, is_hard):
@@ -172,62 +241,60 @@ def check_decoys_stay_near(sheet, key, is_hard):
         assert stray <= MAX_STRAY, f"{decoy.letter} is {stray:.0f} m from its true walk"
 
 
-def check_puzzle(seed, trail_count, decoy_count, difficulty="normal"):
-    sheet, key = make_pages(seed, trail_count, decoy_count, difficulty)
-    is_hard = difficulty == "hard"
-    for page in (sheet, key):
-        paper = f"@page {{ size: {page.get('width')} {page.get('height')}; margin: 0 }}"
-        assert page.findtext("{*}style") == paper, "a browser would split this page"
+def check_paper(page):
+    paper = f"@page {{ size: {page.get('width')} {page.get('height')}; margin: 0 }}"
+    assert page.findtext("{*}style") == paper, "a browser would split this page"
 
+
+def check_no_shading(sheet):
     assert not groups(sheet, "fold") and not set(OPPOSITES) & set(texts(sheet))
-    contours = lines(groups(sheet, "contours")[0])
-    assert lines(groups(key, "contours")[0]) == contours
+
+
+def check_map_ink(sheet):
+    """Checks that no contour touches another, or a trail's mark, as they're drawn."""
     # A mitered corner or a square end would reach farther than half a line's width.
     assert sheet.get("stroke-linejoin") == sheet.get("stroke-linecap") == "round"
-    check_ink_stays_apart(groups(sheet, "contours")[0])
+    [drawn] = groups(sheet, "contours")
+    check_ink_stays_apart(drawn)
+    for trail in groups(sheet, "trail"):
+        check_marks(trail, drawn)
+
+
+def read_walks(sheet, contours, heights):
+    """Returns each trail's crossings on the map, by the trail's name."""
+    return {
+        texts(trail)[0]: [Crossing(heights[index], index, place) for index, place in crossings(lines(trail)[0], contours)]
+        for trail in groups(sheet, "trail")
+    }
+
+
+def solve(seed, trail_count, decoy_count, difficulty="normal"):
+    """Makes one puzzle, reads its sheet, and runs each check on it."""
+    sheet, key = make_pages(seed, trail_count, decoy_count, difficulty)
+    is_hard = difficulty == "hard"
+    contours = lines(groups(sheet, "contours")[0])
     heights = read_labels(sheet, contours)
+    walks, profiles = read_walks(sheet, contours, heights), read_profiles(sheet)
+    assert len(groups(sheet, "trail")) == len(walks) == trail_count and len(profiles) == trail_count + decoy_count
+    assert lines(groups(key, "contours")[0]) == contours, "the key has another map"
+
+    check_paper(sheet)
+    check_paper(key)
+    check_no_shading(sheet)
+    check_map_ink(sheet)
     check_interval(contours, heights)
 
     # All that a hard sheet shows of a walk is how far each crossing is above the first.
     as_shown = from_first if is_hard else list
+    check_one_answer_each(profiles, key, walks, as_shown)
+    check_panels(sheet, key, walks, contours)
+    check_key_has_each_decoy(profiles, key, as_shown)
+    for decoy in read_decoys(key):
+        check_caption(decoy, heights_of(walks[decoy.trail]))
+    check_decoys_stay_near(sheet, key, is_hard)
     if is_hard:
         check_no_heights(sheet)
-    profiles = {letter: as_shown(crossed) for letter, crossed in read_profiles(sheet).items()}
-    assert len({tuple(crossed) for crossed in profiles.values()}) == trail_count + decoy_count
-    trails, answers, walks = groups(sheet, "trail"), groups(key, "answer"), {}
-    assert len(trails) == len(answers) == trail_count
-    for trail, answer in zip(trails, answers):
-        [route], [name] = lines(trail), texts(trail)
-        check_marks(trail, groups(sheet, "contours")[0])
-        met = [(heights[index], index, place) for index, place in crossings(route, contours)]
-        on_map = [(height, place) for height, _, place in met]
-        [letter] = [letter for letter, crossed in profiles.items() if crossed == as_shown(heights_of(on_map))]
-        assert texts(answer)[:2] == [name, f"is profile {letter}"]
-        check_answer(answer, route, on_map)
-        notes = [note for note in groups(key, "decoy") if texts(note)[1].split()[0] == name]
-        check_fold_mark(answer, notes, met, contours)
-        walks[name] = heights_of(on_map)
-        del profiles[letter]
-
-    same_ended = set()
-    for decoy in groups(key, "decoy"):
-        letter, caption = texts(decoy)[:2]
-        crossed, truth = heights_of(read_chart(decoy)), walks[caption.split()[0]]
-        assert profiles.pop(letter) == as_shown(crossed)
-        if "backward" not in caption and (crossed[0], crossed[-1]) == (truth[0], truth[-1]):
-            same_ended.add(caption.split()[0])
-        forward = crossed[::-1] if "backward" in caption else crossed
-        changes = {(seen > real) - (seen < real) for seen, real in zip(forward, truth, strict=True)}
-        expected = {1} if "as a ridge" in caption else {-1} if " read as " in caption else set()
-        assert changes - {0} == expected, f"{letter} isn't {caption}"
-        changed = [i for i, (seen, real) in enumerate(zip(forward, truth)) if seen != real]
-        if changed:
-            fold = truth[changed[0] : changed[-1] + 1]
-            assert fold == fold[::-1] and len(set(fold)) == len(fold) / 2, "that's not one landform"
-            assert len({forward[i] + truth[i] for i in changed}) == 1, "that's not its mirror image"
-    assert not profiles, "the key doesn't explain every decoy"
-    assert not is_hard or same_ended == set(walks), "a trail's ends give it away"
-    check_decoys_stay_near(sheet, key, is_hard)
+        check_ends_give_nothing_away(key, walks)
 
 
 def main(seed_count):
@@ -237,7 +304,7 @@ def main(seed_count):
     puzzles += [(228, 4, 5), (8, 4, 5, "hard")]  # A shaded rise is a hilltop.
     puzzles += [(10 + i, *size, "hard") for size in [(2, 2), (4, 5), (5, 10)] for i in range(seed_count)]
     with Pool(4) as pool:
-        pool.starmap(check_puzzle, puzzles, chunksize=1)
+        pool.starmap(solve, puzzles, chunksize=1)
 
 
 if __name__ == "__main__":
