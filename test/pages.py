@@ -81,8 +81,11 @@ def read_answers(key):
 
 def read_decoys(key):
     """Returns what the key says of each false profile."""
-    notes = [(texts(note), note) for note in groups(key, "decoy")]
-    return [Decoy(letter, caption.split()[0], caption, "backward" in caption, note) for (letter, caption, *_), note in notes]
+    decoys = []
+    for chart in groups(key, "decoy"):
+        letter, caption = texts(chart)[:2]
+        decoys.append(Decoy(letter, caption.split()[0], caption, "backward" in caption, chart))
+    return decoys
 
 
 def read_curves(sheet):

@@ -1,6 +1,10 @@
 #!/usr/bin/env python3
 """Solves puzzles from their SVG alone, as a pupil would, and then checks each key.
 
+It checks that no contour skips a level or touches anything as drawn, that each trail has one answer, that the
+decoys are what the key says, and that the key's links and shading are right. On a hard sheet, no profile may show
+its height, and no trail's ends may give it away.
+
 It shares no code with the program. Give it a number to try that many seeds at each size.
 """
 import itertools
@@ -226,8 +230,9 @@ def check_caption(decoy, truth):
 def check_ends_give_nothing_away(key, walks):
     """Checks that each trail has a decoy that isn't reversed, and has its first and last crossings."""
     for name, walk in walks.items():
-        forward = [read_chart(decoy.chart) for decoy in read_decoys(key) if decoy.trail == name and not decoy.is_backward]
-        ends = [heights_of([crossed[0], crossed[-1]]) for crossed in forward]
+        forward = [decoy for decoy in read_decoys(key) if decoy.trail == name and not decoy.is_backward]
+        crossed = [heights_of(read_chart(decoy.chart)) for decoy in forward]
+        ends = [[heights[0], heights[-1]] for heights in crossed]
         assert [walk[0].height, walk[-1].height] in ends, "a trail's ends give it away"
 
 
@@ -262,10 +267,11 @@ def check_map_ink(sheet):
 
 def read_walks(sheet, contours, heights):
     """Returns each trail's crossings on the map, by the trail's name."""
-    return {
-        texts(trail)[0]: [Crossing(heights[index], index, place) for index, place in crossings(lines(trail)[0], contours)]
-        for trail in groups(sheet, "trail")
-    }
+    walks = {}
+    for trail in groups(sheet, "trail"):
+        [route], [name] = lines(trail), texts(trail)
+        walks[name] = [Crossing(heights[index], index, place) for index, place in crossings(route, contours)]
+    return walks
 
 
 def solve(seed, trail_count, decoy_count, difficulty="normal"):
